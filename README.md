@@ -1,0 +1,3 @@
+# Sentences Through the Noise
+
+An HTTP service that compares noise reduction settings from listeners' sealed transcriptions.

@@ -1,0 +1,30 @@
+// Tests of the server as a whole. They find each route by themselves, including any that's added.
+import server/access_test { Customer }
+import server/request_search
+import server/scenarios
+import ./scenes { add_sentence, admin, sign_up, with_server }
+
+with scenarios
+
+// A customer here is one listener. Researchers are staff, who work with every listener.
+fn set_up_customer(name: Str) -> Customer {
+  (listener, ada) = (sign_up(name), admin())
+  _ = add_sentence(ada, "{name} sat down", ["sat"])
+  Customer { people: [listener], staff: [ada], staff_only: ["/sentences/*"] }
+}
+
+test "each route keeps listeners apart, and out of the researchers' routes" {
+  set_time_limit(5m)
+  access_test.run(with_server, set_up_customer)
+}
+
+// The search only sends requests as `people`, so the staff join them.
+fn set_up_everyone(name: Str) -> Customer {
+  customer = set_up_customer(name)
+  Customer { people: customer.staff + customer.people }
+}
+
+test "no sequence of requests breaks a rule" (seed: request_search.Seed) {
+  set_time_limit(5m)
+  request_search.run(with_server, seed, set_up_everyone)
+}
