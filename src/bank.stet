@@ -1,14 +1,19 @@
 // The researchers' routes for the bank of sentences that studies draw on.
+import error
 import json { Json }
 import server/http { Created, Reply, Request, Response, Staff }
 import server/verbs { Verbs }
+import ./paging { Listing, Wanted }
 import ./sentence { KeyWords, Recording, Sentence, SentenceText, Variants }
 import ./state { database }
 
 pub fn add_routes(edit router: http.Router<Text>) {
   claim before http.Router.adds(_, route, _) { route.entry is :staff }
 
+  router.read("GET /sentences", list)
   router.write("POST /sentences", add)
+  router.write("PUT /sentences/:id/marking", revise_marking)
+  router.write("DELETE /sentences/:id", remove)
 }
 
 data SentenceView is Json {
@@ -34,6 +39,12 @@ fn view(id: Str, sentence: Sentence) -> SentenceView {
   }
 }
 
+fn list(_: Staff<Text>, request: Request, wanted: Wanted) -> Listing<SentenceView> {
+  database.read(request, state => {
+    Listing(state.sentences.all().page(wanted.from, wanted.limit, (id, row) => view(id, row)))
+  })
+}
+
 data NewSentence is Json {
   text: SentenceText,
   recording: Recording,
@@ -45,7 +56,30 @@ fn add(caller: Staff<Text>, request: Request, new: NewSentence) -> Response {
   sentence = Sentence(new.text, new.recording, new.key_words, new.variants)
   database.write(request, caller, (state, tx) => {
     id = tx.new_id()
+    if state.sentences.has_conflict(id, sentence) {
+      fail error.conflict("another sentence has that recording", code: "recording_taken")
+    }
+
     state.sentences.insert(id, sentence)
     Created(view(id, sentence)).respond()
+  })
+}
+
+data Marking is Json { key_words: KeyWords, variants: Variants = Map() }
+
+fn revise_marking(caller: Staff<Text>, request: Request, id: Str, marking: Marking) -> Response {
+  database.write(request, caller, (state, _) => {
+    current = error.found(state.sentences.get(id))
+    revised = Sentence(current.text, current.recording, marking.key_words, marking.variants)
+    state.sentences.put(id, revised)
+    http.json_of(200, view(id, revised))
+  })
+}
+
+fn remove(caller: Staff<Text>, request: Request, id: Str) -> Response {
+  database.write(request, caller, (state, _) => {
+    if not state.sentences.has(id) { fail error.not_found() }
+    state.sentences.remove(id)
+    http.empty(204)
   })
 }

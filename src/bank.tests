@@ -31,3 +31,41 @@ test "listeners and strangers can't add a sentence" {
     expect anonymous().post("/sentences", grey_cat).status() == 401
   })
 }
+
+test "the bank refuses a sentence that it has, however it's written" {
+  with_server(() => {
+    ada = admin()
+    expect ada.post("/sentences", grey_cat).status() == 201
+    expect add_sentence(ada, "the GREY cat, sat!", ["sat"]).status() == 409
+    expect add_sentence(ada, "The gray cat sat.", ["sat"]).status() == 409
+    same_recording = `{"text": "A dog ran", "recording": "a01.wav", "key_words": ["dog"]}`
+    expect ada.post("/sentences", same_recording).text_at("error") == "recording_taken"
+    expect ada.get("/sentences").int_at("items.size") == 1
+  })
+}
+
+test "marking can be revised, unless that would make two sentences the same" {
+  with_server(() => {
+    ada = admin()
+    path = "/sentences/{add_sentence(ada, "It is grey", ["grey"]).text_at("id")}/marking"
+    _ = add_sentence(ada, "It is gray", ["gray"])
+    expect ada.put(path, `{"key_words": ["it"], "variants": {"grey": ["gray"]}}`).status() == 409
+    expect ada.put(path, `{"key_words": ["it"], "variants": {"grey": ["grei"]}}`).status() == 200
+    expect ada.get("/sentences").json_at("items.0.key_words") == `["it"]`
+    expect ada.put("/sentences/nothing/marking", `{"key_words": ["it"]}`).status() == 404
+  })
+}
+
+test "the bank is listed in pages, without the sentences that were removed" {
+  with_server(() => {
+    ada = admin()
+    ids = ["one", "two", "three"].map(word => add_sentence(ada, word, [word]).text_at("id"))
+    expect ada.delete("/sentences/{ids[1]}").status() == 204
+    expect ada.delete("/sentences/{ids[1]}").status() == 404
+
+    first = ada.get("/sentences?limit=1")
+    second = ada.get("/sentences?limit=1&from={first.text_at("next")}")
+    expect first.text_at("items.0.text") == "one" and second.text_at("items.0.text") == "three"
+    expect second.json_at("next") == "null"
+  })
+}

@@ -9,7 +9,11 @@ with scenarios
 // A customer here is one listener. Researchers are staff, who work with every listener.
 fn set_up_customer(name: Str) -> Customer {
   (listener, ada) = (sign_up(name), admin())
-  _ = add_sentence(ada, "{name} sat down", ["sat"])
+  sentence = add_sentence(ada, "{name} sat down", ["sat"]).text_at("id")
+  _ = ada.put(
+    "/sentences/{sentence}/marking",
+    `{"key_words": ["sat"], "variants": {"sat": ["satt"]}}`,
+  )
   Customer { people: [listener], staff: [ada], staff_only: ["/sentences/*"] }
 }
 

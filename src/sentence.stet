@@ -15,6 +15,10 @@ pub type Variants = Map<Spelling, Spellings> where it.size <= max_words
 // The spelling and its variants are as `words.split` gives them.
 pub data Word { spelling: Text, is_key: Bool, variants: List<Text> = [] }
 
+pub fn Word.accepts(self, typed: Str) -> Bool { typed == @spelling or @variants.has(typed) }
+
+pub fn Word.spellings(self) -> List<Text> { [@spelling] + @variants }
+
 // `recording` is the institute's name for the audio, which isn't kept here.
 pub data Sentence { text: SentenceText, recording: Recording, words: List<Word> }
 
@@ -46,6 +50,21 @@ pub fn Sentence.new(
 
 pub fn Sentence.key_words(self) -> List<Text> {
   @words.filter(word => word.is_key).map(word => word.spelling)
+}
+
+// Two sentences that sound alike share one of these, so the bank is indexed by them.
+pub fn Sentence.last_spellings(self) -> List<Text> {
+  @words.last_items(1).flat_map(word => word.spellings())
+}
+
+// Whether the two are the same sentence, apart from case, punctuation and listed spellings.
+pub fn Sentence.sounds_like(self, other: Sentence) -> Bool {
+  if @words.size != other.words.size { return false }
+  for at, word in @words {
+    if not other.words[at].spellings().any(spelling => word.accepts(spelling)) { return false }
+  }
+
+  true
 }
 
 fn spoken_word(spoken: [Text], listed: Str, field: Str) -> Text {

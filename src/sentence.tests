@@ -27,3 +27,12 @@ test "a sentence has at most 30 words" {
   expect marked("la ".repeat(30), ["la"], []).words.size == 30
   expect marked("la ".repeat(31), ["la"], []) fails error.Error { status: 400, .. }
 }
+
+test "sentences sound alike if each pair of words shares a spelling" {
+  grey = marked("The grey cat.", ["cat"], [("grey", ["gray"])])
+  gray = marked("the GRAY cat", ["gray"], [])
+  expect grey.sounds_like(gray) and gray.sounds_like(grey)
+  expect not grey.sounds_like(marked("The grey cap", ["cap"], []))
+  expect not grey.sounds_like(marked("The grey cat sat", ["cat"], []))
+  expect not grey.sounds_like(marked("The cat grey", ["cat"], []))
+}
