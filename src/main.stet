@@ -9,12 +9,14 @@ import server/http
 import server/members
 import server/saved_state
 import ./accounts
+import ./admin
 import ./bank
 import ./roles
 import ./state { database }
 
 fn add_routes(edit router: http.Router<Text>) {
   accounts.add_routes(edit router)
+  admin.add_routes(edit router)
   bank.add_routes(edit router)
   router.health("/healthz", () => true)
 }

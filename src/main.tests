@@ -2,19 +2,24 @@
 import server/access_test { Customer }
 import server/request_search
 import server/scenarios
-import ./scenes { add_sentence, admin, sign_up, with_server }
+import ./scenes { add_sentence, admin, appoint_researcher, sign_up, with_server }
 
 with scenarios
 
 // A customer here is one listener. Researchers are staff, who work with every listener.
 fn set_up_customer(name: Str) -> Customer {
   (listener, ada) = (sign_up(name), admin())
+  _ = appoint_researcher("{name}-researcher")
   sentence = add_sentence(ada, "{name} sat down", ["sat"]).text_at("id")
   _ = ada.put(
     "/sentences/{sentence}/marking",
     `{"key_words": ["sat"], "variants": {"sat": ["satt"]}}`,
   )
-  Customer { people: [listener], staff: [ada], staff_only: ["/sentences/*"] }
+  Customer {
+    people: [listener],
+    staff: [ada],
+    staff_only: ["/sentences/*", "/researchers/*", "/password-resets"],
+  }
 }
 
 test "each route keeps listeners apart, and out of the researchers' routes" {

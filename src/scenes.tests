@@ -19,6 +19,12 @@ pub fn log_in(name: Str) -> TestClient {
 
 pub fn admin() -> TestClient { log_in("ada") }
 
+pub fn appoint_researcher(name: Str) -> TestClient {
+  researcher = sign_up(name)
+  expect admin().post("/researchers", json.object().put("name", name).finish()).status() == 204
+  researcher
+}
+
 // The sentence's recording is named after it.
 pub fn add_sentence(researcher: TestClient, text: Str, key_words: List<Text>) -> Reply {
   body = json.object().put("text", text).put("recording", "{text}.wav").put("key_words", key_words)
