@@ -67,6 +67,7 @@ fn add(caller: Staff<Text>, request: Request, new: NewSentence) -> Response {
 
 data Marking is Json { key_words: KeyWords, variants: Variants = Map() }
 
+// This only affects later studies, since each has its own copy of its sentences.
 fn revise_marking(caller: Staff<Text>, request: Request, id: Str, marking: Marking) -> Response {
   database.write(request, caller, (state, _) => {
     current = error.found(state.sentences.get(id))
@@ -79,6 +80,10 @@ fn revise_marking(caller: Staff<Text>, request: Request, id: Str, marking: Marki
 fn remove(caller: Staff<Text>, request: Request, id: Str) -> Response {
   database.write(request, caller, (state, _) => {
     if not state.sentences.has(id) { fail error.not_found() }
+    if state.is_in_a_study(id) {
+      fail error.conflict("a study uses that sentence", code: "sentence_in_use")
+    }
+
     state.sentences.remove(id)
     http.empty(204)
   })

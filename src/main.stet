@@ -13,11 +13,13 @@ import ./admin
 import ./bank
 import ./roles
 import ./state { database }
+import ./studies
 
 fn add_routes(edit router: http.Router<Text>) {
   accounts.add_routes(edit router)
   admin.add_routes(edit router)
   bank.add_routes(edit router)
+  studies.add_routes(edit router)
   router.health("/healthz", () => true)
 }
 

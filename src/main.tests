@@ -2,7 +2,9 @@
 import server/access_test { Customer }
 import server/request_search
 import server/scenarios
-import ./scenes { add_sentence, admin, appoint_researcher, sign_up, with_server }
+import ./scenes {
+  add_sentence, add_sentences, add_study, admin, appoint_researcher, sign_up, with_server,
+}
 
 with scenarios
 
@@ -15,10 +17,11 @@ fn set_up_customer(name: Str) -> Customer {
     "/sentences/{sentence}/marking",
     `{"key_words": ["sat"], "variants": {"sat": ["satt"]}}`,
   )
+  _ = add_study(ada, add_sentences(ada, name, 4))
   Customer {
     people: [listener],
     staff: [ada],
-    staff_only: ["/sentences/*", "/researchers/*", "/password-resets"],
+    staff_only: ["/sentences/*", "/studies/*", "/researchers/*", "/password-resets"],
   }
 }
 

@@ -30,3 +30,20 @@ pub fn add_sentence(researcher: TestClient, text: Str, key_words: List<Text>) ->
   body = json.object().put("text", text).put("recording", "{text}.wav").put("key_words", key_words)
   researcher.post("/sentences", body.finish())
 }
+
+// Adds "The red fox 0 ran", "The red fox 1 ran" and so on, and returns their ids. The key words of
+// each are its color and "fox".
+pub fn add_sentences(researcher: TestClient, color: Str, count: Size) -> List<Text> {
+  List.filled_by(count, number => {
+    add_sentence(researcher, "The {color} fox {number} ran", [color, "fox"]).text_at("id")
+  })
+}
+
+// The study has two settings at two levels, so a playlist has four sentences.
+pub fn add_study(researcher: TestClient, sentences: List<Text>) -> Reply {
+  settings: List<Text> = ["off", "strong"]
+  levels: List<Int> = [70, 55]
+  body =
+    json.object().put("title", "Pilot").put("settings", settings).put("noise_levels_db", levels)
+  researcher.post("/studies", body.put("sentences", sentences).finish())
+}

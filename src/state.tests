@@ -1,22 +1,73 @@
 // These tests break each rule in `State.rules` on purpose. The routes never do, so nothing else
 // would notice if a rule were weakened or removed.
 
-// Returns the name of the rule that refuses this edit, or none if it's allowed.
-fn broken_rule(before: State, user_id: Str, role: Int, make_edit: fn(edit State)) -> Text? {
+// A State with an open study, "pilot", whose only sentence is "cat".
+fn pilot_state() -> State {
+  var state = State {}
+  state.sentences.insert("cat", spoken("cat"))
+  state.studies.insert("pilot", pilot())
+  state.pools.insert(("pilot", "cat"), spoken("cat"))
+  state
+}
+
+fn pilot() -> Study {
+  Study { title: "Pilot", design: Design(["on"], [50, 60], 1) }
+}
+
+fn spoken(word: Str) -> Sentence { Sentence("The {word} sat", "{word}.wav", [word], Map()) }
+
+// Returns the name of the rule that refuses this edit, or none if it's allowed. Rae is a
+// researcher, and anyone else is a listener.
+fn broken_rule(before: State, user_id: Str, make_edit: fn(edit State) fails error.Error) -> Text? {
+  role = if user_id == "rae" { roles.researcher } else { roles.listener }
   var after = copy before, tx = saved_state.fake_tx(user_id, Moment.epoch(), role)
   make_edit(edit after)
   saved_state.run_rules(before, after, edit tx)
   tx.broken_rule.map(broken => "{broken.text()}")
 }
 
-fn cat_sentence() -> Sentence { Sentence("The cat sat", "cat.wav", ["cat"], Map()) }
+fn close_pilot(edit state: State) {
+  state.studies.put("pilot", Study { ..pilot(), is_closed: true })
+}
 
-test "only researchers change the bank" {
-  expect broken_rule(State {}, "rae", roles.researcher, state => {
-    state.sentences.insert("cat", cat_sentence())
-  }) is none
+test "only researchers change the bank or a study" {
+  rule = "only researchers change the bank or a study"
+  before = pilot_state()
+  expect broken_rule(before, "rae", state => state.sentences.insert("dog", spoken("dog"))) is none
+  expect broken_rule(before, "ann", state => state.sentences.insert("dog", spoken("dog"))) == rule
+  expect broken_rule(before, "rae", close_pilot) is none
+  expect broken_rule(before, "ann", close_pilot) == rule
+}
 
-  expect broken_rule(State {}, "ann", roles.listener, state => {
-    state.sentences.insert("cat", cat_sentence())
-  }) == "only researchers change the bank"
+test "a sentence keeps its text, and stays while a study has it" {
+  rule = "a sentence keeps its text, and stays while a study has it"
+  before = pilot_state()
+  for changed in [
+    Sentence { ..spoken("dog"), recording: "cat.wav" },
+    Sentence { ..spoken("cat"), recording: "b.wav" },
+  ] {
+    expect broken_rule(before, "rae", state => state.sentences.put("cat", changed)) == rule
+  }
+
+  expect broken_rule(before, "rae", state => state.sentences.remove("cat")) == rule
+}
+
+test "a study only changes by closing" {
+  rule = "a study only changes by closing"
+  var before = pilot_state()
+  redesigned = Study { ..pilot(), design: Design(["off"], [50, 60], 1), is_closed: true }
+  expect broken_rule(before, "rae", state => state.studies.put("pilot", redesigned)) == rule
+  close_pilot(edit before)
+  expect broken_rule(before, "rae", state => state.studies.put("pilot", pilot())) == rule
+  expect broken_rule(before, "rae", state => state.studies.remove("pilot")) == rule
+}
+
+test "a study's sentences are fixed when it begins" {
+  rule = "a study's sentences are fixed when it begins"
+  before = pilot_state()
+  expect broken_rule(before, "rae", state => state.pools.remove(("pilot", "cat"))) == rule
+  for id in ["cat", "dog"] {
+    expect broken_rule(before, "rae", state => state.pools.put(("pilot", id), spoken("dog")))
+      == rule
+  }
 }
