@@ -11,6 +11,7 @@ import server/saved_state
 import ./accounts
 import ./admin
 import ./bank
+import ./enrollment
 import ./roles
 import ./state { database }
 import ./studies
@@ -20,6 +21,7 @@ fn add_routes(edit router: http.Router<Text>) {
   admin.add_routes(edit router)
   bank.add_routes(edit router)
   studies.add_routes(edit router)
+  enrollment.add_routes(edit router)
   router.health("/healthz", () => true)
 }
 

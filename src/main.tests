@@ -3,7 +3,8 @@ import server/access_test { Customer }
 import server/request_search
 import server/scenarios
 import ./scenes {
-  add_sentence, add_sentences, add_study, admin, appoint_researcher, sign_up, with_server,
+  add_sentence, add_sentences, add_study, admin, appoint_researcher, enroll_in, sign_up,
+  with_server,
 }
 
 with scenarios
@@ -17,7 +18,8 @@ fn set_up_customer(name: Str) -> Customer {
     "/sentences/{sentence}/marking",
     `{"key_words": ["sat"], "variants": {"sat": ["satt"]}}`,
   )
-  _ = add_study(ada, add_sentences(ada, name, 4))
+  study = add_study(ada, add_sentences(ada, name, 4)).text_at("id")
+  _ = enroll_in(ada, study, name)
   Customer {
     people: [listener],
     staff: [ada],

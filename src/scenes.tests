@@ -47,3 +47,7 @@ pub fn add_study(researcher: TestClient, sentences: List<Text>) -> Reply {
     json.object().put("title", "Pilot").put("settings", settings).put("noise_levels_db", levels)
   researcher.post("/studies", body.put("sentences", sentences).finish())
 }
+
+pub fn enroll_in(researcher: TestClient, study: Str, name: Str) -> Reply {
+  researcher.post("/studies/{study}/listeners", json.object().put("name", name).finish())
+}

@@ -3,12 +3,18 @@
 import error
 import server/saved_state { Tx }
 import server/store
+import ./dealing { Turn }
 import ./design { Design }
 import ./roles
 import ./sentence { Sentence }
 
 pub type Title = Text where 1 <= it.size <= 200
 pub data Study { title: Title, design: Design, is_closed: Bool = false }
+
+pub data Enrollment { name: Text }
+
+// One sentence of a listener's playlist. Positions count from 1.
+pub data Trial { study: Text, position: Int, condition: Size }
 
 pub data SentenceIndexes { recording: store.Index<Text>, last_word: store.Index<Text> }
 
@@ -25,6 +31,15 @@ pub PoolIndexes is store.Indexes<(Text, Text), Sentence> {
   fn add_keys(edit self, key: (Text, Text), _sentence: Sentence) { @sentence.add(key.1) }
 }
 
+// A trial's place is its study, its listener and its position.
+pub data TrialIndexes { place: store.Index<(Text, Text, Int)> }
+
+pub TrialIndexes is store.Indexes<(Text, Text), Trial> {
+  fn add_keys(edit self, key: (Text, Text), trial: Trial) {
+    @place.add_unique((trial.study, key.0, trial.position))
+  }
+}
+
 pub type State {
   // The institute's bank of sentences, by id.
   pub sentences: store.Table<Text, Sentence, store.InMemory, SentenceIndexes> = store.Table(),
@@ -33,6 +48,13 @@ pub type State {
 
   // Each study's sentences, marked as they were when it began, by study and sentence.
   pub pools: store.Table<(Text, Text), Sentence, store.InMemory, PoolIndexes> = store.Table(),
+  pub turns: store.Table<(Text, Text), Turn> = store.Table(),  // by study and sentence
+
+  pub enrollments: store.Table<(Text, Text), Enrollment> = store.Table(),  // by study and listener
+
+  // By listener and sentence. The key leaves out the study, so that there's no room to give a
+  // listener a sentence twice.
+  pub trials: store.Table<(Text, Text), Trial, store.InMemory, TrialIndexes> = store.Table(),
 }
 
 pub State is store.Tables
@@ -40,6 +62,29 @@ pub State is store.Tables
 pub const database = saved_state.Database<State>.new()
 
 pub fn State.study(self, id: Str) -> Study { error.found(@studies.get(id)) }
+
+pub fn State.open_study(self, id: Str) -> Study {
+  study = @study(id)
+  if study.is_closed {
+    fail error.conflict("the study has closed", code: "study_closed")
+  }
+
+  study
+}
+
+fn State.is_open(self, study_id: Str) -> Bool {
+  @studies.get(study_id) is some(study) and not study.is_closed
+}
+
+pub fn State.sentence_in(self, study_id: Str, sentence_id: Str) -> Sentence {
+  @pools.get((study_id, sentence_id)) else panic("a trial's sentence is one of its study's")
+}
+
+// Returns each trial with its sentence's id, in the order that they're played.
+pub fn State.playlist(self, study_id: Str, listener_id: Str) -> List<(Text, Trial)> {
+  rows = @trials.all_by(it => it.place).under((study_id, listener_id)).to_list()
+  rows.map(((key, trial)) => (key.1, trial))
+}
 
 pub fn State.is_in_a_study(self, sentence_id: Str) -> Bool {
   @pools.count_by(it => it.sentence, sentence_id) > 0
@@ -63,7 +108,7 @@ pub State is saved_state.Stored {
   // This runs after every change, whichever route made it. If a rule is broken, nothing is saved.
   fn rules(before: State, after: State, edit tx: Tx) {
     // A new table won't compile until it's listed here.
-    State { sentences, studies, pools } = after
+    State { sentences, studies, pools, turns: _, enrollments, trials } = after
 
     is_researcher = tx.role >= roles.researcher
     by_researchers = sentences.all_changes(before.sentences, (_, _, _) => is_researcher)
@@ -99,5 +144,17 @@ pub State is saved_state.Stored {
     pool_is_fixed =
       pools.all_changes(before.pools, ((study, _), _, _) => not before.studies.has(study))
     tx.guard_rule("a study's sentences are fixed when it begins", pool_is_fixed)
+
+    dealt_once = trials.all_old_rows(before.trials, _ => false)
+    tx.guard_rule(
+      "a sentence that a listener was dealt is never dealt again or forgotten",
+      dealt_once,
+    )
+
+    enrolled_in_time = enrollments.all_changes(before.enrollments, ((study, _), was, _) => {
+      was is none and is_researcher and before.is_open(study)
+    })
+      and trials.all_new_values(before.trials, trial => trial.study, study => before.is_open(study))
+    tx.guard_rule("researchers enroll listeners for good, while a study is open", enrolled_in_time)
   }
 }

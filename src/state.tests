@@ -1,14 +1,18 @@
 // These tests break each rule in `State.rules` on purpose. The routes never do, so nothing else
 // would notice if a rule were weakened or removed.
 
-// A State with an open study, "pilot", whose only sentence is "cat".
+// A State with an open study, "pilot", whose only sentence is "cat". Ann has been dealt it.
 fn pilot_state() -> State {
   var state = State {}
   state.sentences.insert("cat", spoken("cat"))
   state.studies.insert("pilot", pilot())
   state.pools.insert(("pilot", "cat"), spoken("cat"))
+  state.enrollments.insert(("pilot", "ann"), Enrollment { name: "ann" })
+  state.trials.insert(("ann", "cat"), first_trial())
   state
 }
+
+fn first_trial() -> Trial { Trial { study: "pilot", position: 1, condition: 0 } }
 
 fn pilot() -> Study {
   Study { title: "Pilot", design: Design(["on"], [50, 60], 1) }
@@ -70,4 +74,30 @@ test "a study's sentences are fixed when it begins" {
     expect broken_rule(before, "rae", state => state.pools.put(("pilot", id), spoken("dog")))
       == rule
   }
+}
+
+test "a sentence that a listener was dealt is never dealt again or forgotten" {
+  rule = "a sentence that a listener was dealt is never dealt again or forgotten"
+  before = pilot_state()
+  again = Trial { ..first_trial(), position: 2 }
+  expect broken_rule(before, "rae", state => state.trials.put(("ann", "cat"), again)) == rule
+  expect broken_rule(before, "rae", state => state.trials.remove(("ann", "cat"))) == rule
+}
+
+fn enroll_bob(edit state: State) {
+  state.enrollments.insert(("pilot", "bob"), Enrollment { name: "bob" })
+}
+
+fn deal_to_bob(edit state: State) { state.trials.insert(("bob", "cat"), first_trial()) }
+
+test "researchers enroll listeners for good, while a study is open" {
+  rule = "researchers enroll listeners for good, while a study is open"
+  var before = pilot_state()
+  expect broken_rule(before, "rae", enroll_bob) is none
+  expect broken_rule(before, "rae", deal_to_bob) is none
+  expect broken_rule(before, "bob", enroll_bob) == rule
+  expect broken_rule(before, "rae", state => state.enrollments.remove(("pilot", "ann"))) == rule
+  close_pilot(edit before)
+  expect broken_rule(before, "rae", enroll_bob) == rule
+  expect broken_rule(before, "rae", deal_to_bob) == rule
 }

@@ -3,6 +3,7 @@ import error
 import json { Json }
 import server/http { Created, Reply, Request, Response, Staff }
 import server/verbs { Verbs }
+import ./dealing
 import ./design { Decibels, Design, NoiseLevels, Repeats, Settings }
 import ./paging { Listing, Wanted }
 import ./state { database, State, Study, Title }
@@ -68,10 +69,11 @@ fn create(caller: Staff<Text>, request: Request, new: NewStudy) -> Response {
     id = tx.new_id()
     study = Study { title: new.title, design }
     state.studies.insert(id, study)
-    for sentence_id in new.sentences {
+    for at, sentence_id in new.sentences {
       sentence =
         state.sentences.get(sentence_id) else fail error.bad_request("a sentence isn't in the bank")
       state.pools.insert((id, sentence_id), sentence)
+      state.turns.insert((id, sentence_id), dealing.first_turn(at, design.condition_count()))
     }
 
     Created(view(state, id, study)).respond()
