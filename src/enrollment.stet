@@ -46,13 +46,15 @@ fn view(state: State, study_id: Str, listener_id: Str) -> PlaylistView {
   PlaylistView { listener: enrollment.name, trials }
 }
 
-data ListenerView is Json { name: Text }
+data ListenerView is Json { name: Text, answered: Int }
 
 fn list(_: Staff<Text>, request: Request, id: Str, wanted: Wanted) -> Listing<ListenerView> {
   database.read(request, state => {
     _ = state.study(id)
     rows = state.enrollments.all().under(id)
-    Listing(rows.page(wanted.from, wanted.limit, (_, row) => ListenerView { name: row.name }))
+    Listing(rows.page(wanted.from, wanted.limit, (key, row) => {
+      ListenerView { name: row.name, answered: state.answers.count_under(key) }
+    }))
   })
 }
 

@@ -12,6 +12,7 @@ import ./accounts
 import ./admin
 import ./bank
 import ./enrollment
+import ./listening
 import ./roles
 import ./state { database }
 import ./studies
@@ -22,6 +23,7 @@ fn add_routes(edit router: http.Router<Text>) {
   bank.add_routes(edit router)
   studies.add_routes(edit router)
   enrollment.add_routes(edit router)
+  listening.add_routes(edit router)
   router.health("/healthz", () => true)
 }
 

@@ -1,17 +1,18 @@
 // Tests of the server as a whole. They find each route by themselves, including any that's added.
 import server/access_test { Customer }
 import server/request_search
-import server/scenarios
+import server/scenarios { anonymous }
+import server/two_worlds
 import ./scenes {
-  add_sentence, add_sentences, add_study, admin, appoint_researcher, enroll_in, sign_up,
-  with_server,
+  add_sentence, add_sentences, add_study, admin, appoint_researcher, enroll_in, log_in, send_answer,
+  sign_up, with_server,
 }
 
 with scenarios
 
 // A customer here is one listener. Researchers are staff, who work with every listener.
 fn set_up_customer(name: Str) -> Customer {
-  (listener, ada) = (sign_up(name), admin())
+  (listener, spare, ada) = (sign_up(name), log_in(name), admin())
   _ = appoint_researcher("{name}-researcher")
   sentence = add_sentence(ada, "{name} sat down", ["sat"]).text_at("id")
   _ = ada.put(
@@ -20,10 +21,12 @@ fn set_up_customer(name: Str) -> Customer {
   )
   study = add_study(ada, add_sentences(ada, name, 4)).text_at("id")
   _ = enroll_in(ada, study, name)
+  _ = send_answer(listener, study, 1, "{name} fox")
   Customer {
     people: [listener],
     staff: [ada],
     staff_only: ["/sentences/*", "/studies/*", "/researchers/*", "/password-resets"],
+    leavers: [(spare, spare.new_request("POST", "/logout", ""))],
   }
 }
 
@@ -41,4 +44,24 @@ fn set_up_everyone(name: Str) -> Customer {
 test "no sequence of requests breaks a rule" (seed: request_search.Seed) {
   set_time_limit(5m)
   request_search.run(with_server, seed, set_up_everyone)
+}
+
+// The scene runs twice, and one sentence differs, so that Ann is right about it in only one world.
+// Then she tries every route, and has to be sent the same both times.
+test "a listener can't tell what was said or whether they were right, even after closing" {
+  set_time_limit(5m)
+  is_closed = each(false, true)
+  two_worlds.run(with_server, worlds => {
+    (ada, ann) = (admin(), sign_up("ann"))
+    secret = worlds.secretly_either(
+      owner: ada,
+      outsiders: [ann, anonymous()],
+      () => add_sentence(ada, "The blue hen sang", ["hen"]),
+      () => add_sentence(ada, "A tall boy waved back", ["boy", "waved"]),
+    )
+    study = add_study(ada, add_sentences(ada, "red", 3) + [secret.text_at("id")]).text_at("id")
+    _ = enroll_in(ada, study, "ann")
+    for position in 1..=4 { _ = send_answer(ann, study, position, "the blue hen sang") }
+    if is_closed { _ = ada.post("/studies/{study}/close", "") }
+  })
 }

@@ -51,3 +51,8 @@ pub fn add_study(researcher: TestClient, sentences: List<Text>) -> Reply {
 pub fn enroll_in(researcher: TestClient, study: Str, name: Str) -> Reply {
   researcher.post("/studies/{study}/listeners", json.object().put("name", name).finish())
 }
+
+pub fn send_answer(listener: TestClient, study: Str, position: Int, text: Str) -> Reply {
+  body = json.object().put("position", position).put("text", text).finish()
+  listener.post("/playlists/{study}/answers", body)
+}

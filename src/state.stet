@@ -1,6 +1,7 @@
 // The stored data, and the rules that it follows. Rows are kept in memory, and each change is
 // synced to a log on disk before its response is sent.
 import error
+import server/private_rows { Private }
 import server/saved_state { Tx }
 import server/store
 import ./dealing { Turn }
@@ -16,6 +17,9 @@ pub data Enrollment { name: Text }
 // One sentence of a listener's playlist. Positions count from 1.
 pub data Trial { study: Text, position: Int, condition: Size }
 
+pub type Typed = Text where it.size <= 400
+pub data Answer { typed: Typed }
+
 pub data SentenceIndexes { recording: store.Index<Text>, last_word: store.Index<Text> }
 
 pub SentenceIndexes is store.Indexes<Text, Sentence> {
@@ -29,6 +33,12 @@ pub data PoolIndexes { sentence: store.Index<Text> }
 
 pub PoolIndexes is store.Indexes<(Text, Text), Sentence> {
   fn add_keys(edit self, key: (Text, Text), _sentence: Sentence) { @sentence.add(key.1) }
+}
+
+pub data EnrollmentIndexes { listener: store.Index<Text> }
+
+pub EnrollmentIndexes is store.Indexes<(Text, Text), Enrollment> {
+  fn add_keys(edit self, key: (Text, Text), _enrollment: Enrollment) { @listener.add(key.1) }
 }
 
 // A trial's place is its study, its listener and its position.
@@ -50,11 +60,16 @@ pub type State {
   pub pools: store.Table<(Text, Text), Sentence, store.InMemory, PoolIndexes> = store.Table(),
   pub turns: store.Table<(Text, Text), Turn> = store.Table(),  // by study and sentence
 
-  pub enrollments: store.Table<(Text, Text), Enrollment> = store.Table(),  // by study and listener
+  // By study and listener.
+  pub enrollments: store.Table<(Text, Text), Enrollment, store.InMemory, EnrollmentIndexes> =
+    store.Table(),
 
   // By listener and sentence. The key leaves out the study, so that there's no room to give a
   // listener a sentence twice.
   pub trials: store.Table<(Text, Text), Trial, store.InMemory, TrialIndexes> = store.Table(),
+
+  // By study, listener and sentence. Each is private to its study, which seals it.
+  pub answers: store.Table<(Text, Text, Text), Private<Answer>> = store.Table(),
 }
 
 pub State is store.Tables
@@ -108,7 +123,7 @@ pub State is saved_state.Stored {
   // This runs after every change, whichever route made it. If a rule is broken, nothing is saved.
   fn rules(before: State, after: State, edit tx: Tx) {
     // A new table won't compile until it's listed here.
-    State { sentences, studies, pools, turns: _, enrollments, trials } = after
+    State { sentences, studies, pools, turns: _, enrollments, trials, answers } = after
 
     is_researcher = tx.role >= roles.researcher
     by_researchers = sentences.all_changes(before.sentences, (_, _, _) => is_researcher)
@@ -156,5 +171,23 @@ pub State is saved_state.Stored {
     })
       and trials.all_new_values(before.trials, trial => trial.study, study => before.is_open(study))
     tx.guard_rule("researchers enroll listeners for good, while a study is open", enrolled_in_time)
+
+    answers_are_final = answers.all_old_rows(before.answers, _ => false)
+    tx.guard_rule("an answer is never changed or removed", answers_are_final)
+
+    answered_in_time = answers.all_changes(
+      before.answers,
+      ((study, listener, sentence), _, now) => {
+        listener == tx.user_id
+          and not is_researcher
+          and before.is_open(study)
+          and before.trials.get((listener, sentence))?.study == study
+          and now?.owner == study
+      },
+    )
+    tx.guard_rule(
+      "listeners answer their own trials, under the seal of an open study",
+      answered_in_time,
+    )
   }
 }

@@ -101,3 +101,26 @@ test "researchers enroll listeners for good, while a study is open" {
   expect broken_rule(before, "rae", enroll_bob) == rule
   expect broken_rule(before, "rae", deal_to_bob) == rule
 }
+
+fn put_answer(edit state: State, sentence: Str, sealed_by: Str, typed: Typed) {
+  state.answers.put(("pilot", "ann", sentence), Private(sealed_by, Answer { typed }))
+}
+
+test "an answer is never changed or removed" {
+  rule = "an answer is never changed or removed"
+  var before = pilot_state()
+  put_answer(edit before, "cat", "pilot", "hat")
+  expect broken_rule(before, "ann", state => put_answer(edit state, "cat", "pilot", "cat")) == rule
+  expect broken_rule(before, "ann", state => state.answers.remove(("pilot", "ann", "cat"))) == rule
+}
+
+test "listeners answer their own trials, under the seal of an open study" {
+  rule = "listeners answer their own trials, under the seal of an open study"
+  var before = pilot_state()
+  expect broken_rule(before, "ann", state => put_answer(edit state, "cat", "pilot", "")) is none
+  expect broken_rule(before, "bob", state => put_answer(edit state, "cat", "pilot", "")) == rule
+  expect broken_rule(before, "ann", state => put_answer(edit state, "dog", "pilot", "")) == rule
+  expect broken_rule(before, "ann", state => put_answer(edit state, "cat", "other", "")) == rule
+  close_pilot(edit before)
+  expect broken_rule(before, "ann", state => put_answer(edit state, "cat", "pilot", "")) == rule
+}
