@@ -7,15 +7,21 @@ import server/auth
 import server/config
 import server/http
 import server/members
+import server/private_rows
 import server/saved_state
 import ./accounts
 import ./admin
 import ./bank
 import ./enrollment
 import ./listening
+import ./results
 import ./roles
+import ./seal
 import ./state { database }
 import ./studies
+
+// With the claims on `break_seal`, this shows that an answer can't be read while its study is open.
+claim never uses private_rows.read_as except [seal.break_seal]
 
 fn add_routes(edit router: http.Router<Text>) {
   accounts.add_routes(edit router)
@@ -24,6 +30,7 @@ fn add_routes(edit router: http.Router<Text>) {
   studies.add_routes(edit router)
   enrollment.add_routes(edit router)
   listening.add_routes(edit router)
+  results.add_routes(edit router)
   router.health("/healthz", () => true)
 }
 

@@ -22,6 +22,11 @@ fn set_up_customer(name: Str) -> Customer {
   study = add_study(ada, add_sentences(ada, name, 4)).text_at("id")
   _ = enroll_in(ada, study, name)
   _ = send_answer(listener, study, 1, "{name} fox")
+
+  closed = add_study(ada, add_sentences(ada, "{name}ish", 4)).text_at("id")
+  _ = enroll_in(ada, closed, name)
+  _ = send_answer(listener, closed, 1, "{name} box")
+  _ = ada.post("/studies/{closed}/close", "")
   Customer {
     people: [listener],
     staff: [ada],

@@ -1,8 +1,15 @@
 // Estimates the noise level at which half of the key words are heard.
+import json { Json }
 import ./design { Decibels, NoiseLevel }
 
 // The key words of one setting's answers at one noise level.
 pub data Point { noise: NoiseLevel, heard: u32, total: u32 }
+
+pub Point is Json {
+  noise as "noise_db"
+  heard as "key_words_heard"
+  total as "key_words"
+}
 
 // A level with no answers is neither above half nor below it.
 fn Point.is_above_half(self) -> Bool { 2 * Int(@heard) > @total }

@@ -1,0 +1,85 @@
+import server/scenarios { TestClient, power_loss, start }
+import ./scenes { add_sentences, add_study, admin, enroll_in, send_answer, sign_up, with_server }
+
+with scenarios
+
+// Enrolls a new listener, who types what `hear` returns for each setting and level, or else skips
+// it.
+fn take_part(ada: TestClient, study: Str, name: Str, hear: fn(Str, Str) -> Text?) {
+  listener = sign_up(name)
+  playlist = enroll_in(ada, study, name)
+  for at in 0..playlist.int_at("trials.size") {
+    setting = playlist.text_at("trials.{at}.setting")
+    typed = hear(setting, playlist.json_at("trials.{at}.noise_db")) else continue
+    expect send_answer(listener, study, at + 1, typed).status() == 204
+  }
+}
+
+test "closing unseals the results, with a threshold only for the setting that crosses half" {
+  with_server(() => {
+    ada = admin()
+    study = add_study(ada, add_sentences(ada, "red", 4)).text_at("id")
+    for (name, in_loud_noise) in [("ann", "a red box"), ("bob", "")] {
+      take_part(ada, study, name, (setting, level) => {
+        if setting == "off" and level == "70.0" { in_loud_noise } else { "The RED fox!" }
+      })
+    }
+
+    take_part(ada, study, "cat", (_, _) => none)
+    expect ada.get("/studies/{study}/results").text_at("error") == "study_open"
+    expect ada.get("/studies/{study}/listeners/ann/answers").text_at("error") == "study_open"
+    _ = ada.post("/studies/{study}/close", "")
+
+    results = ada.get("/studies/{study}/results")
+    expect results.int_at("listeners") == 3
+    expect results.int_at("trials") == 12 and results.int_at("answers") == 8
+    expect results.json_at("settings.0")
+      == `{"setting":"off","status":"estimated",`
+        + `"threshold_db":65.0,"reason":null,"irregular":false,"levels":[`
+        + `{"noise_db":55.0,"key_words_heard":4,"key_words":4},`
+        + `{"noise_db":70.0,"key_words_heard":1,"key_words":4}]}`
+    expect results.text_at("settings.1.status") == "out_of_range"
+    expect results.text_at("settings.1.reason") == "never_below_half"
+    expect results.json_at("settings.1.threshold_db") == "null"
+
+    power_loss()
+    start([])
+    expect ada.get("/studies/{study}/results").body == results.body
+  })
+}
+
+test "a study that nobody joined has no thresholds" {
+  with_server(() => {
+    (ada, _) = (admin(), sign_up("ann"))
+    study = add_study(ada, add_sentences(ada, "red", 4)).text_at("id")
+    _ = ada.post("/studies/{study}/close", "")
+    expect ada.get("/studies/{study}/results").text_at("settings.0.reason") == "no_answers"
+    expect ada.get("/studies/{study}/listeners/ann/answers").status() == 404
+  })
+}
+
+test "a study accepts the variants that were listed when it began" {
+  with_server(() => {
+    ada = admin()
+    sentences = add_sentences(ada, "grey", 4)
+    earlier = add_study(ada, sentences).text_at("id")
+    marking = `{"key_words": ["grey", "fox"], "variants": {"grey": ["gray"]}}`
+    for id in sentences {
+      expect ada.put("/sentences/{id}/marking", marking).status() == 200
+    }
+
+    later = add_study(ada, sentences).text_at("id")
+
+    for (study, name, is_heard) in [(earlier, "ann", false), (later, "bob", true)] {
+      take_part(ada, study, name, (_, _) => "The gray")
+      _ = ada.post("/studies/{study}/close", "")
+      answers = ada.get("/studies/{study}/listeners/{name}/answers")
+      expect answers.text_at("answers.0.typed") == "The gray"
+      expect answers.json_at("answers.0.marks")
+        == `[{"key_word":"grey","is_heard":`
+          + "{is_heard}"
+          + `,"typed":"gray"},`
+          + `{"key_word":"fox","is_heard":false,"typed":null}]`
+    }
+  })
+}

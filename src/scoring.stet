@@ -1,0 +1,31 @@
+// Marks one answer: only its sentence's key words count.
+import json { Json }
+import ./alignment
+import ./sentence { Word }
+
+// `typed` is what stood in the key word's place, if anything did.
+pub data Mark { key_word: Text, is_heard: Bool, typed: Text? }
+pub Mark is Json { writes_null = true }
+
+// Returns a mark for each key word, in the order that they're spoken.
+pub fn mark(spoken: [Word], typed: [Text]) -> List<Mark> {
+  claim result.size == spoken.count(word => word.is_key)
+  claim result.count(each => each.is_heard) <= typed.size
+
+  outcomes = alignment.align(spoken, typed)
+  var marks = List<Mark>()
+  for at, word in spoken {
+    invariant marks.size == spoken[..at].count(each => each.is_key)
+    invariant marks.count(each => each.is_heard)
+      <= outcomes[..at].count(outcome => outcome is :heard(_))
+
+    if not word.is_key { continue }
+    marks.push(match outcomes[at] {
+      :heard(used) => Mark { key_word: word.spelling, is_heard: true, typed: typed[used] }
+      :mistaken_for(used) => Mark { key_word: word.spelling, is_heard: false, typed: typed[used] }
+      :missed => Mark { key_word: word.spelling, is_heard: false, typed: none }
+    })
+  }
+
+  marks
+}

@@ -1,0 +1,24 @@
+// The only way to read an answer. A claim in main.stet keeps other code from making a Reader.
+import error
+import server/private_rows { Reader }
+import ./state { State, Typed }
+
+pub check BrokenSeal { reader: Reader }
+
+// Fails unless the study has closed.
+pub fn break_seal(state: State, study_id: Str) -> BrokenSeal {
+  claim succeeds == (state.studies.row(study_id) is some(study) and study.is_closed)
+  claim if succeeds { result.reader.owner == study_id }
+
+  if not state.study(study_id).is_closed {
+    fail error.conflict("answers are sealed until the study closes", code: "study_open")
+  }
+
+  BrokenSeal { reader: private_rows.read_as(study_id) }
+}
+
+// Returns none if the listener gave no answer.
+pub fn BrokenSeal.typed(self, state: State, listener_id: Str, sentence_id: Str) -> Typed? {
+  sealed = try state.answers.get((@reader.owner, listener_id, sentence_id))
+  (sealed.read(@reader) else panic("an answer is sealed by its own study")).typed
+}
