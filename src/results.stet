@@ -1,13 +1,15 @@
 // The researchers' routes for a closed study. Nothing that they read can change after closing, so
 // they work their replies out afresh.
 import error
+import format
 import json { Json }
 import server/http { Request, Staff }
 import server/verbs { Verbs }
+import ./easiness { Lead }
 import ./scoring { Mark }
 import ./seal { BrokenSeal }
 import ./state { database, State }
-import ./tally { SettingResult, Tally }
+import ./tally { Confusion, SettingResult, Tally }
 import ./words
 
 pub fn add_routes(edit router: http.Router<Text>) {
@@ -62,7 +64,16 @@ fn show_answers(_: Staff<Text>, request: Request, id: Str, name: Str) -> Answers
   })
 }
 
-data Results is Json { listeners: Int, trials: Int, answers: Int, settings: List<SettingResult> }
+data EasySentence is Json { sentence: Text, text: Text, lead: format.Flat<Lead> }
+
+data Results is Json {
+  listeners: Int,
+  trials: Int,
+  answers: Int,
+  settings: List<SettingResult>,
+  confusions: List<Confusion>,
+  easy_sentences: List<EasySentence>,
+}
 
 fn show_results(_: Staff<Text>, request: Request, id: Str) -> Results {
   database.read(request, state => {
@@ -72,15 +83,21 @@ fn show_results(_: Staff<Text>, request: Request, id: Str) -> Results {
     var counts = Tally(design)
     for (_, listener_id) in enrolled {
       for answer in marked_answers(state, broken, id, listener_id) {
-        counts.add(answer.condition, answer.marks)
+        counts.add(answer.sentence, answer.condition, answer.marks)
       }
     }
 
     Results {
       listeners: enrolled.size,
       trials: enrolled.size * design.playlist_size(),
-      answers: counts.answers,
+      answers: counts.answers(),
       settings: counts.settings(),
+      confusions: counts.common_confusions(),
+      easy_sentences: counts.easy_sentences().map(((sentence, lead)) => EasySentence {
+        sentence,
+        text: state.sentence_in(id, sentence).text,
+        lead: format.Flat(lead),
+      }),
     }
   })
 }

@@ -1,5 +1,7 @@
 import server/scenarios { TestClient, power_loss, start }
-import ./scenes { add_sentences, add_study, admin, enroll_in, send_answer, sign_up, with_server }
+import ./scenes {
+  add_sentence, add_sentences, add_study, admin, enroll_in, send_answer, sign_up, with_server,
+}
 
 with scenarios
 
@@ -81,5 +83,25 @@ test "a study accepts the variants that were listed when it began" {
           + `,"typed":"gray"},`
           + `{"key_word":"fox","is_heard":false,"typed":null}]`
     }
+  })
+}
+
+test "results name the common confusions, and the sentence that only needed guessing" {
+  with_server(() => {
+    ada = admin()
+    easy = add_sentence(ada, "Happy birthday", ["happy", "birthday"]).text_at("id")
+    study = add_study(ada, add_sentences(ada, "red", 3) + [easy]).text_at("id")
+    for name in ["ann", "bob", "cat", "dee"] {
+      take_part(ada, study, name, (_, _) => "the rod box, happy birthday")
+    }
+
+    _ = ada.post("/studies/{study}/close", "")
+    results = ada.get("/studies/{study}/results")
+    expect results.json_at("confusions")
+      == `[{"key_word":"fox","typed":"box","count":12},{"key_word":"red","typed":"rod","count":12}]`
+    expect results.json_at("easy_sentences")
+      == `[{"sentence":"`
+        + easy
+        + `","text":"Happy birthday","answers":4,"percent_heard":100.0,"percent_expected":0.0}]`
   })
 }
