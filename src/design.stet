@@ -17,6 +17,8 @@ pub data Design { settings: Settings, noise_levels: NoiseLevels, repeats: Repeat
 
 // Fails with 400 if a setting or a level is listed twice, or if a playlist would be too long.
 pub fn Design.new(settings: Settings, noise_levels: NoiseLevels, repeats: Repeats) -> Design {
+  claim if succeeds { result.noise_levels.is_sorted() }
+
   error.check(Set.of(settings).size == settings.size, "a setting is listed twice")
   error.check(Set.of(noise_levels).size == noise_levels.size, "a noise level is listed twice")
   design = Design { settings, noise_levels: noise_levels.sorted(), repeats }

@@ -123,71 +123,109 @@ pub State is saved_state.Stored {
   // This runs after every change, whichever route made it. If a rule is broken, nothing is saved.
   fn rules(before: State, after: State, edit tx: Tx) {
     // A new table won't compile until it's listed here.
-    State { sentences, studies, pools, turns: _, enrollments, trials, answers } = after
+    State { sentences: _, studies: _, pools: _, turns: _, enrollments: _, trials: _, answers: _ } =
+      after
 
-    is_researcher = tx.role >= roles.researcher
-    by_researchers = sentences.all_changes(before.sentences, (_, _, _) => is_researcher)
-      and studies.all_changes(before.studies, (_, _, _) => is_researcher)
-    tx.guard_rule("only researchers change the bank or a study", by_researchers)
-
-    no_twins = sentences.all_changes(before.sentences, (id, _, new) => {
-      not (new is some(sentence) and after.has_twin(id, sentence))
-    })
-
+    // A request may break this one, and then gets 409 with the message. The rest are proved.
     tx.guard_rule(
       "the bank has each sentence once",
-      no_twins,
+      adds_no_twins(before, after),
       message: "The bank already has that sentence.",
     )
 
-    // What a listener has heard is known by its id, so an id has to keep its meaning.
-    same_sentence = sentences.all_changes(before.sentences, (id, was, now) => match (was, now) {
-      (some(earlier), some(later)) =>
-        earlier.text == later.text and earlier.recording == later.recording
-      (some(_), none) => not after.is_in_a_study(id)
-      (none, _) => true
-    })
+    kept_by_researchers = tx.keeps_rule(
+      "only researchers change the bank or a study",
+      is_set_up_by_researchers(before, after, tx),
+    )
+    proved require kept_by_researchers
 
-    tx.guard_rule("a sentence keeps its text, and stays while a study has it", same_sentence)
+    kept_sentences = tx.keeps_rule(
+      "a sentence keeps its text, and stays while a study has it",
+      keeps_sentences(before, after),
+    )
+    proved require kept_sentences
 
-    only_closes = studies.all_changes(before.studies, (_, was, now) => {
-      was is none or (was is some(study) and now == Study { ..study, is_closed: true })
-    })
+    kept_studies = tx.keeps_rule("a study only changes by closing", only_closes(before, after))
+    proved require kept_studies
 
-    tx.guard_rule("a study only changes by closing", only_closes)
+    kept_pools =
+      tx.keeps_rule("a study's sentences are fixed when it begins", keeps_pools(before, after))
+    proved require kept_pools
 
-    pool_is_fixed =
-      pools.all_changes(before.pools, ((study, _), _, _) => not before.studies.has(study))
-    tx.guard_rule("a study's sentences are fixed when it begins", pool_is_fixed)
-
-    dealt_once = trials.all_old_rows(before.trials, _ => false)
-    tx.guard_rule(
+    kept_trials = tx.keeps_rule(
       "a sentence that a listener was dealt is never dealt again or forgotten",
-      dealt_once,
+      after.trials.all_old_rows(before.trials, _ => false),
     )
+    proved require kept_trials
 
-    enrolled_in_time = enrollments.all_changes(before.enrollments, ((study, _), was, _) => {
-      was is none and is_researcher and before.is_open(study)
-    })
-      and trials.all_new_values(before.trials, trial => trial.study, study => before.is_open(study))
-    tx.guard_rule("researchers enroll listeners for good, while a study is open", enrolled_in_time)
-
-    answers_are_final = answers.all_old_rows(before.answers, _ => false)
-    tx.guard_rule("an answer is never changed or removed", answers_are_final)
-
-    answered_in_time = answers.all_changes(
-      before.answers,
-      ((study, listener, sentence), _, now) => {
-        listener == tx.user_id
-          and not is_researcher
-          and before.is_open(study)
-          and before.trials.get((listener, sentence))?.study == study
-          and now?.owner == study
-      },
+    kept_enrollments = tx.keeps_rule(
+      "researchers enroll listeners for good, while a study is open",
+      enrolls_in_time(before, after, tx),
     )
-    tx.guard_rule(
+    proved require kept_enrollments
+
+    kept_answers = tx.keeps_rule(
+      "an answer is never changed or removed",
+      after.answers.all_old_rows(before.answers, _ => false),
+    )
+    proved require kept_answers
+
+    kept_seal = tx.keeps_rule(
       "listeners answer their own trials, under the seal of an open study",
-      answered_in_time,
+      answers_under_seal(before, after, tx),
     )
+    proved require kept_seal
   }
+}
+
+fn is_researcher(tx: Tx) -> Bool { tx.role >= roles.researcher }
+
+fn adds_no_twins(before: State, after: State) -> Bool {
+  after.sentences.all_changes(before.sentences, (id, _, now) => {
+    not (now is some(sentence) and after.has_twin(id, sentence))
+  })
+}
+
+fn is_set_up_by_researchers(before: State, after: State, tx: Tx) -> Bool {
+  after.sentences.all_changes(before.sentences, (_, _, _) => is_researcher(tx))
+    and after.studies.all_changes(before.studies, (_, _, _) => is_researcher(tx))
+}
+
+// What a listener has heard is known by its id, so an id has to keep its meaning.
+fn keeps_sentences(before: State, after: State) -> Bool {
+  after.sentences.all_changes(before.sentences, (id, was, now) => match (was, now) {
+    (some(earlier), some(later)) =>
+      earlier.text == later.text and earlier.recording == later.recording
+    (some(_), none) => not after.is_in_a_study(id)
+    (none, _) => true
+  })
+}
+
+fn only_closes(before: State, after: State) -> Bool {
+  after.studies.all_changes(before.studies, (_, was, now) => {
+    was is none or (was is some(study) and now == Study { ..study, is_closed: true })
+  })
+}
+
+fn keeps_pools(before: State, after: State) -> Bool {
+  after.pools.all_changes(before.pools, ((study, _), _, _) => not before.studies.has(study))
+}
+
+fn enrolls_in_time(before: State, after: State, tx: Tx) -> Bool {
+  is_enrolled_in_time = after.enrollments.all_changes(before.enrollments, ((study, _), was, _) => {
+    was is none and is_researcher(tx) and before.is_open(study)
+  })
+
+  is_enrolled_in_time
+    and after.trials.all_new_values(before.trials, trial => trial.study, id => before.is_open(id))
+}
+
+fn answers_under_seal(before: State, after: State, tx: Tx) -> Bool {
+  after.answers.all_changes(before.answers, ((study, listener, sentence), _, now) => {
+    listener == tx.user_id
+      and not is_researcher(tx)
+      and before.is_open(study)
+      and before.trials.get((listener, sentence))?.study == study
+      and now?.owner == study
+  })
 }
