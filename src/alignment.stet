@@ -10,6 +10,11 @@ pub type Outcome = heard(Size) | mistaken_for(Size) | missed
 const key_word_score = 1_000_000
 const other_word_score = 10_000
 
+// How many spoken words were credited to a typed word with this spelling.
+pub spec fn credits_for(word: Str, outcomes: [Outcome], typed: [Text]) -> Int {
+  outcomes.count(outcome => outcome is :heard(used) and used < typed.size and typed[used] == word)
+}
+
 // Returns an outcome for each spoken word.
 pub fn align(spoken: [Word], typed: [Text]) -> List<Outcome> {
   claim result.size == spoken.size
@@ -29,13 +34,16 @@ pub fn align(spoken: [Word], typed: [Text]) -> List<Outcome> {
     }
   }
 
-  claim result.count(outcome => outcome is :heard(_)) <= typed.size
+  claim every word: Text { credits_for(word, result, typed) <= typed.count_of(word) }
 
   best = best_totals(spoken, typed)
   var outcomes = List<Outcome>(), next: Size = 0
   for at, word in spoken {
     invariant outcomes.size == at and next <= typed.size
-    invariant outcomes.count(outcome => outcome is :heard(_)) <= next
+    invariant every each: Text {
+      credits_for(each, outcomes, typed) <= typed[..next].count_of(each)
+    }
+
     invariant every outcome in outcomes {
       if outcome is :heard(used) { used < next }
     }

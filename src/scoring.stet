@@ -10,14 +10,31 @@ pub Mark is Json { writes_null = true }
 // Returns a mark for each key word, in the order that they're spoken.
 pub fn mark(spoken: [Word], typed: [Text]) -> List<Mark> {
   claim result.size == spoken.count(word => word.is_key)
-  claim result.count(each => each.is_heard) <= typed.size
+
+  // No word earns credit more often than it was typed.
+  claim every word: Text {
+    result.count(each => each.is_heard and each.typed == word) <= typed.count_of(word)
+  }
+
+  // A key word is heard only if it, or a listed spelling of it, was typed.
+  claim every each in result {
+    if each.is_heard {
+      each.typed is some(guess) and any word in spoken {
+        word.is_key
+          and word.spelling == each.key_word
+          and (guess == word.spelling or word.variants.has(guess))
+      }
+    }
+  }
 
   outcomes = alignment.align(spoken, typed)
   var marks = List<Mark>()
   for at, word in spoken {
     invariant marks.size == spoken[..at].count(each => each.is_key)
-    invariant marks.count(each => each.is_heard)
-      <= outcomes[..at].count(outcome => outcome is :heard(_))
+    invariant every guess: Text {
+      marks.count(each => each.is_heard and each.typed == guess)
+        <= alignment.credits_for(guess, outcomes[..at], typed)
+    }
 
     if not word.is_key { continue }
     marks.push(match outcomes[at] {
