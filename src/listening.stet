@@ -8,6 +8,10 @@ import server/verbs { Verbs }
 import ./paging { Listing, Wanted }
 import ./roles
 import ./state { Answer, database, State, Typed }
+import ./words
+
+// That's twice the longest sentence. The work of marking an answer grows with its words.
+const max_typed_words = 60
 
 pub fn add_routes(edit router: http.Router<Text>) {
   router.read("GET /playlists", list)
@@ -52,6 +56,7 @@ fn show(caller: SignedIn<Text>, request: Request, id: Str) -> Progress {
 data NewAnswer is Json { position: Int, text: Typed }
 
 fn answer(caller: SignedIn<Text>, request: Request, id: Str, new: NewAnswer) -> Response {
+  error.check(words.split(new.text).size <= max_typed_words, "an answer has at most 60 words")
   database.write(request, caller, (state, tx) => {
     ((_, sentence), _) =
       error.found(state.trials.find(it => it.place, (id, tx.user_id, new.position)))

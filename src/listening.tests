@@ -39,6 +39,7 @@ test "an answer needs a trial of the caller's own, in an open study" {
     }
 
     expect send_answer(ann, study, 1, "a".repeat(401)).status() == 400
+    expect send_answer(ann, study, 1, "a ".repeat(61)).status() == 400
     _ = admin().post("/studies/{study}/close", "")
     expect send_answer(ann, study, 1, "fox").text_at("error") == "study_closed"
   })
