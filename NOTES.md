@@ -9,6 +9,9 @@
   noise grows are out of range too.
 - **What if results fall through half more than once?** The quietest fall gives the threshold, and
   the setting is marked `irregular`.
+- **When are two sentences the same?** When they have the same recording, or the same words apart
+  from case, punctuation and the variants that the bank lists. Any other difference, such as "ice
+  cream" and "icecream", makes a new sentence.
 - **Who plays the audio?** The institute does. The service keeps each recording's name, and shows
   the playlist only to researchers.
 
@@ -21,3 +24,22 @@
 5. Listeners get no feedback: they never see a sentence, a score or which setting they heard.
 6. A playlist is balanced: it has every setting at every noise level equally often.
 7. A closed study stays closed, and its results never change.
+
+## Other rules
+- A sentence counts as given once it's dealt, even if it's never played or answered.
+- All researchers share the bank and the studies, and any of them may close a study.
+- A researcher can't be enrolled, and a listener who's appointed can no longer answer. A dismissed
+  researcher is shut out, and doesn't become a listener again.
+- The admin can set another member's password, and so could answer in a listener's name.
+- Listeners see a study's title, so it shouldn't give away what's compared.
+- Positions may be answered in any order.
+- A key word that its sentence has twice counts twice, and has to be typed twice.
+- Hyphens and other punctuation split words. Accents count, and so does an apostrophe inside a word.
+  A variant is a single word, and only applies to its own sentence.
+- Among alignments that credit equally many key words, the one with the most other words right wins.
+  A wrong word is then paired with the spoken word whose beginning and end it shares most of.
+- A level that's at exactly half, between one above and one below, is the threshold. If there are
+  several in a row, it's midway between the first and the last.
+- Results aren't stored, but worked out from the closed study whenever they're asked for. So a change
+  to the marking or the statistics would break rule 7 for earlier studies, unless it stores theirs
+  first.
