@@ -1,4 +1,5 @@
 // Tests of the server as a whole. They find each route by themselves, including any that's added.
+import json
 import server/access_test { Customer }
 import server/request_search
 import server/scenarios { anonymous }
@@ -14,11 +15,12 @@ with scenarios
 fn set_up_customer(name: Str) -> Customer {
   (listener, spare, ada) = (sign_up(name), log_in(name), admin())
   _ = appoint_researcher("{name}-researcher")
-  sentence = add_sentence(ada, "{name} sat down", ["sat"]).text_at("id")
-  _ = ada.put(
-    "/sentences/{sentence}/marking",
-    `{"key_words": ["sat"], "variants": {"sat": ["satt"]}}`,
-  )
+  variants: Map<Text, List<Text>> = Map.of_pairs([("sat", ["satt"]), ("down", ["doun"])])
+  marking = json.object().put("key_words", ["sat"]).put("variants", variants)
+  body = (copy marking).put("text", "{name} sat down").put("recording", "{name}.wav")
+  sentence = ada.post("/sentences", body.finish()).text_at("id")
+  _ = ada.put("/sentences/{sentence}/marking", marking.finish())
+
   study = add_study(ada, add_sentences(ada, name, 4)).text_at("id")
   _ = enroll_in(ada, study, name)
   _ = send_answer(listener, study, 1, "{name} fox")

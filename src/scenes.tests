@@ -45,7 +45,7 @@ pub fn add_study(researcher: TestClient, sentences: List<Text>) -> Reply {
   levels: List<Int> = [70, 55]
   body =
     json.object().put("title", "Pilot").put("settings", settings).put("noise_levels_db", levels)
-  researcher.post("/studies", body.put("sentences", sentences).finish())
+  researcher.post("/studies", body.put("repeats", 1).put("sentences", sentences).finish())
 }
 
 pub fn enroll_in(researcher: TestClient, study: Str, name: Str) -> Reply {
