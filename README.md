@@ -82,8 +82,8 @@ Proved, taking the server library's storage and sign-in on trust:
   credited for itself or a listed variant. Splitting text into words, finding the best alignment and
   adding up the marks are only tested.
 - A setting gets an estimate exactly when more than half was heard at one level and less at a later
-  one, and a study's levels are in order of noise. The estimate is never beyond the levels that were
-  answered. Its exact value is only tested.
+  one, and the estimate is never beyond the levels that were answered. Its exact value, and gathering
+  each setting's levels in order of noise, are only tested.
 - The dealer returns every condition `repeats` times, and only refuses when it has too few sentences.
   Choosing and rotating the sentences, and saving the playlist, are only tested.
 - An answer can only be given by its own listener while the study is open, is never changed, and

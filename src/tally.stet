@@ -101,10 +101,18 @@ pub fn Tally.settings(self) -> List<SettingResult> {
 }
 
 fn setting_result(setting: Str, levels: [Point]) -> SettingResult {
-  // No threshold is invented: the levels that are reported with one are on both sides of half.
-  claim if result.threshold_db is not none {
-    result.levels.any(level => 2 * level.heard > level.total)
-      and result.levels.any(level => 2 * level.heard < level.total)
+  // A threshold is reported exactly when the levels beside it fall through half, and is within
+  // them.
+  claim result.levels == levels
+  claim (result.threshold_db is not none) == any loud in 0..levels.size {
+    any quiet in 0..loud {
+      2 * levels[quiet].heard > levels[quiet].total and 2 * levels[loud].heard < levels[loud].total
+    }
+  }
+
+  claim if result.threshold_db is some(estimate) {
+    levels.any(level => level.total > 0 and level.noise <= estimate)
+      and levels.any(level => level.total > 0 and level.noise >= estimate)
   }
 
   claim (result.status is :out_of_range) == (result.threshold_db is none)
