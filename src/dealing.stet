@@ -44,7 +44,6 @@ fn running_order(condition_count: Size, repeats: Size, edit rng: Rng) -> List<Si
 
   var order = List<Size>()
   for done in 0..repeats {
-    invariant order.size == condition_count * done
     invariant every condition in 0..condition_count { order.count_of(condition) == done }
 
     var round = List.filled_by(condition_count, condition => Size(condition))

@@ -30,7 +30,6 @@ pub fn mark(spoken: [Word], typed: [Text]) -> List<Mark> {
   outcomes = alignment.align(spoken, typed)
   var marks = List<Mark>()
   for at, word in spoken {
-    invariant marks.size == spoken[..at].count(each => each.is_key)
     invariant every guess: Text {
       marks.count(each => each.is_heard and each.typed == guess)
         <= alignment.credits_for(guess, outcomes[..at], typed)

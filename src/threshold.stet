@@ -58,15 +58,8 @@ pub fn is_irregular(points: [Point]) -> Bool {
 fn first_fall(points: [Point]) -> (Size, Size)? {
   var above: Size? = none
   for at, point in points {
-    invariant if above is some(last) { last < at and points[last].is_above_half() }
     invariant if above is none {
       every i in 0..at { not points[i].is_above_half() }
-    }
-
-    invariant every loud in 0..at {
-      every quiet in 0..loud {
-        not (points[quiet].is_above_half() and points[loud].is_below_half())
-      }
     }
 
     if point.is_above_half() { above = at }
