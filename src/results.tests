@@ -1,6 +1,7 @@
 import server/scenarios { TestClient, power_loss, start }
 import ./scenes {
-  add_sentence, add_sentences, add_study, admin, enroll_in, send_answer, sign_up, with_server,
+  add_sentence, add_sentences, add_study, admin, enroll_in, log_in, send_answer, sign_up,
+  with_server,
 }
 
 with scenarios
@@ -47,6 +48,42 @@ test "closing unseals the results, with a threshold only for the setting that cr
     power_loss()
     start([])
     expect ada.get("/studies/{study}/results").body == results.body
+  })
+}
+
+test "nothing that happens after closing changes a study's results or marked answers" {
+  with_server(() => {
+    ada = admin()
+    sentences = add_sentences(ada, "grey", 8)
+    study = add_study(ada, sentences).text_at("id")
+    for name in ["ann", "bob"] {
+      take_part(ada, study, name, (setting, _) => if setting == "off" { "gray fox" } else { none })
+    }
+
+    _ = ada.post("/studies/{study}/close", "")
+    reported = ["results", "listeners/ann/answers", "listeners/bob/answers"].map(part => {
+      reply = ada.get("/studies/{study}/{part}")
+      expect reply.status() == 200
+      (part, reply.body)
+    })
+
+    marking = `{"key_words": ["grey", "ran"], "variants": {"grey": ["gray"]}}`
+    for id in sentences {
+      expect ada.put("/sentences/{id}/marking", marking).status() == 200
+    }
+
+    later = add_study(ada, sentences).text_at("id")
+    expect enroll_in(ada, later, "ann").status() == 201
+    ann = log_in("ann")
+    for position in 1..=4 {
+      expect send_answer(ann, later, position, "grey fox").status() == 204
+      expect send_answer(ann, study, position, "grey fox").status() == 409
+    }
+
+    expect ada.post("/studies/{later}/close", "").status() == 200
+    expect ada.post("/researchers", `{"name": "bob"}`).status() == 204
+    expect ada.delete("/researchers/bob").status() == 204
+    for (part, body) in reported { expect ada.get("/studies/{study}/{part}").body == body }
   })
 }
 

@@ -1,0 +1,138 @@
+// Makes up closed studies, with careless typists and settings that misbehave. A seed always gives
+// the same study, and the dealer isn't used, so that it can change without changing these.
+//
+// report.tests compares their results with a record, so any edit here needs a new record.
+import random { Rng }
+import server/private_rows { Private }
+import ./design { Design, NoiseLevel, Setting }
+import ./sentence { Sentence, Spelling, Spellings, Variants }
+import ./state { Answer, Enrollment, State, Study, Trial }
+
+// `curves` has a row for each setting, with the percentage of words that it lets through at each
+// level. Nobody answers where that's `unplayed`.
+pub data Plan { curves: List<List<Int>>, repeats: Int, sentence_count: Size, listener_count: Size }
+
+pub const unplayed = -1
+
+const levels: List<NoiseLevel> = [-6.5, -0.3, 2, 7.1, 15, 16.4]
+const fillers: List<Text> = ["the", "a", "of", "um", "I", "think", "and"]
+
+// The words of a group are mistaken for each other.
+const look_alikes: List<List<Text>> = [
+  ["cat", "cap", "hat", "cart", "catcat"],
+  ["grey", "gray", "great", "prey"],
+  ["two", "too", "2", "tool"],
+  ["we'll", "well", "we’ll", "will"],
+  ["café", "cafe", "CAFE\u{301}", "cave"],
+  ["Straße", "strasse", "stress"],
+  ["water", "waiter", "wa\u{ad}ter", "later", "ｗａｔｅｒ"],
+  ["ran", "rang", "man", "ran-ran"],
+]
+
+// The sentence has the first word of a group, or its second. Words often come twice.
+fn make_sentence(number: Size, edit rng: Rng) -> Sentence {
+  var spoken = List<Text>(), key_words = List<Spelling>()
+  for at in 0..if number % 25 == 24 { 30 } else { rng.between(1, 9) } {
+    word = if at > 0 and rng.below(3) == 0 {
+      pick(fillers, edit rng)
+    } else {
+      pick(pick(look_alikes, edit rng)[..2], edit rng)
+    }
+
+    if at == 0 or rng.below(2) == 0 { key_words.push(word) }
+    spoken.push(word)
+  }
+
+  var variants = Map<Spelling, Spellings>()
+  for (word, variant) in [("grey", "gray"), ("two", "2"), ("too", "2"), ("café", "cafe")] {
+    if spoken.has(word) and rng.below(4) > 0 { variants[word] = [variant] }
+  }
+
+  Sentence("{spoken.join(" ")}.", "{number}.wav", key_words, variants)
+}
+
+fn pick<T: Copy>(choices: [T], edit rng: Rng) -> T { choices[rng.below(choices.size)] }
+
+// What's typed by someone who hears this percentage of the words.
+fn transcribe(sentence: Sentence, percent: Int, edit rng: Rng) -> Text {
+  var typed = List<Text>()
+  for word in sentence.text.trim_chars(".").words() {
+    if rng.below(100) < percent {
+      typed.push(if rng.below(8) == 0 { "'{word.upper_ascii()}'," } else { word })
+    } else if rng.below(3) > 0 {
+      group = look_alikes.first_where(group => group.has(word)) else fillers
+      typed.push(pick(group, edit rng))
+    }
+
+    if rng.below(15) == 0 { typed.push(pick(pick(look_alikes, edit rng), edit rng)) }
+  }
+
+  if typed.size > 1 and rng.below(6) == 0 { typed.swap(0, rng.below(typed.size)) }
+  typed.join(" ").first_bytes(400)
+}
+
+// Listeners are named "0", "1" and so on, and so are the settings. Sentences' ids begin with the
+// study's.
+pub fn add_closed_study(edit state: State, id: Str, plan: Plan, seed: u64) {
+  var rng = random.new(seed)
+  settings = List.filled_by(plan.curves.size, at => Setting("{at}"))
+  design = Design(settings, copy levels[..plan.curves[0].size], plan.repeats)
+  state.studies.insert(id, Study { title: "Made up", design, is_closed: true })
+
+  var pool = List<(Text, Sentence, Int)>()
+  for number in 0..plan.sentence_count {
+    sentence = make_sentence(number, edit rng)
+    state.pools.insert((id, "{id}-{number}"), sentence)
+    pool.push(("{id}-{number}", sentence, if number % 4 == 0 { rng.between(0, 70) } else { 0 }))
+  }
+
+  for number in 0..plan.listener_count {
+    listener = "{number}"
+    state.enrollments.insert((id, listener), Enrollment { name: listener })
+    rng.shuffle(edit pool)
+    gives_up_at = rng.below(4 * design.playlist_size())
+    for at, (sentence_id, sentence, ease) in pool[..design.playlist_size()] {
+      condition = (at + number) % design.condition_count()
+      state.trials.insert((listener, sentence_id), Trial { study: id, position: at + 1, condition })
+      percent = plan.curves[condition % settings.size][condition / settings.size]
+      if percent == unplayed or at >= gives_up_at or rng.below(10) == 0 { continue }
+      typed = transcribe(sentence, percent + ease, edit rng)
+      state.answers.insert((id, listener, sentence_id), Private(id, Answer { typed }))
+    }
+  }
+}
+
+// It has each kind of curve, and more confusions than are reported.
+pub const large = Plan {
+  curves: [
+    [95, 85, 60, 25, 10, 0],
+    [100, 95, 90, 70, 45, 5],
+    [70, 0, unplayed, unplayed, 0, 0],
+    [90, unplayed, unplayed, 10, 5, unplayed],
+    [80, 10, 85, 15, 70, 0],
+    [38, 37, 36, 35, 34, 33],
+    [100, 100, 90, 90, 80, 75],
+    [10, 10, 0, 0, 0, 0],
+    [0, 10, 15, 70, 80, 90],
+    [unplayed, unplayed, unplayed, unplayed, unplayed, unplayed],
+  ],
+  repeats: 2,
+  sentence_count: 150,
+  listener_count: 40,
+}
+
+// These have so few answers that they often tie, land on exactly half or just meet a minimum.
+pub fn small(seed: u64) -> Plan {
+  var rng = random.new(seed)
+  level_count = rng.between(2, 5)
+  curves = List.filled_by(rng.between(1, 2), _ => {
+    List.filled_by(level_count, at => max(rng.between(30, 100) - 25 * at, 0))
+  })
+
+  Plan {
+    curves,
+    repeats: 1,
+    sentence_count: curves.size * level_count + rng.below(8),
+    listener_count: rng.between(1, if seed % 10 == 0 { 80 } else { 16 }),
+  }
+}
