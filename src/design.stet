@@ -1,5 +1,6 @@
 // What a study compares. A condition is one setting at one noise level.
 import error
+import server/store
 
 pub const max_playlist_size = 500
 
@@ -13,11 +14,31 @@ pub type Repeats = Int where 1 <= it <= max_playlist_size
 
 // The noise levels go from the quietest to the loudest. `repeats` is how many sentences a listener
 // hears in each condition.
-pub data Design { settings: Settings, noise_levels: NoiseLevels, repeats: Repeats }
+pub type Design {
+  pub readonly settings: Settings,
+  pub readonly noise_levels: NoiseLevels,
+  pub readonly repeats: Repeats,
+}
+  claim every later in 0..@settings.size {
+    every earlier in 0..later { @settings[earlier] != @settings[later] }
+  }
+  claim every later in 0..@noise_levels.size {
+    every earlier in 0..later { @noise_levels[earlier] < @noise_levels[later] }
+  }
+
+pub Design is store.Row
 
 // Fails with 400 if a setting or a level is listed twice, or if a playlist would be too long.
 pub fn Design.new(settings: Settings, noise_levels: NoiseLevels, repeats: Repeats) -> Design {
-  claim if succeeds { result.noise_levels.is_sorted() }
+  claim succeeds
+    == (Set.of(settings).size == settings.size
+      and Set.of(noise_levels).size == noise_levels.size
+      and settings.size * noise_levels.size * repeats <= max_playlist_size)
+  claim if succeeds {
+    result.settings == settings
+      and is_permutation(result.noise_levels, noise_levels)
+      and result.repeats == repeats
+  }
 
   error.check(Set.of(settings).size == settings.size, "a setting is listed twice")
   error.check(Set.of(noise_levels).size == noise_levels.size, "a noise level is listed twice")
@@ -35,6 +56,21 @@ pub fn Design.setting_in(self, condition: Size) -> Setting { @settings[condition
 
 pub fn Design.noise_level_in(self, condition: Size) -> NoiseLevel {
   @noise_levels[condition / @settings.size]
+}
+
+// Returns the condition that has the setting and the level at these places in their lists.
+pub fn Design.condition_of(self, setting: Size, level: Size) -> Size {
+  require setting < @settings.size and level < @noise_levels.size
+
+  // Exactly one condition is played with that setting and level.
+  claim result < @condition_count()
+  claim every condition in 0..@condition_count() {
+    (condition == result)
+      == (@setting_in(condition) == @settings[setting]
+        and @noise_level_in(condition) == @noise_levels[level])
+  }
+
+  level * @settings.size + setting
 }
 
 test "conditions cover each setting at each level, from the quietest" {

@@ -20,7 +20,7 @@ fn Score.add(edit self, marks: [Mark]) {
 }
 
 pub type Tally {
-  design: Design,
+  pub readonly design: Design,
   by_condition: List<Score>,
   by_sentence: Map<Text, Map<Size, Score>> = Map(),  // and then by condition
   mistakes: Map<(Text, Text), Int> = Map(),          // by key word and typed word
@@ -84,38 +84,60 @@ pub data SettingResult {
 
 pub SettingResult is Json { writes_null = true }
 
-pub fn Tally.settings(self) -> List<SettingResult> {
-  @design.settings.map(setting => {
-    var levels = List<Point>()
-    for condition, score in @by_condition {
-      if @design.setting_in(condition) != setting { continue }
-      levels.push(Point {
-        noise: @design.noise_level_in(condition),
-        heard: score.heard,
-        total: score.total,
-      })
-    }
+// Its verdict is the one that its own levels call for.
+pub spec fn SettingResult.follows_from_levels(self) -> Bool {
+  (@status is :estimated) == threshold.cross_half(@levels)
+    and (@threshold_db is not none) == (@status is :estimated)
+    and (@reason is not none) == (@status is :out_of_range)
+    and (if @threshold_db is some(level) { threshold.is_threshold_of(@levels, level) })
+    and (if @reason is some(reason) { threshold.is_reason_for(@levels, reason) })
+    and @irregular == threshold.rise_through_half(@levels)
+}
 
-    setting_result(setting, levels)
+// The key words that have been counted in a condition, and how many of them were heard.
+pub spec fn Tally.total_in(self, condition: Int) -> Int {
+  @by_condition.get(condition)?.total else 0
+}
+
+pub spec fn Tally.heard_in(self, condition: Int) -> Int {
+  @by_condition.get(condition)?.heard else 0
+}
+
+pub fn Tally.settings(self) -> List<SettingResult> {
+  claim result.size == @design.settings.size
+  claim every at, each in result {
+    each.setting == @design.settings[at]
+      and @are_levels_of(at, each.levels)
+      and each.follows_from_levels()
+  }
+
+  List.filled_by(@design.settings.size, at => setting_result(@design.settings[at], @levels_of(at)))
+}
+
+// Whether these are that setting's own counts, at each of the study's noise levels.
+pub spec fn Tally.are_levels_of(self, setting: Size, levels: [Point]) -> Bool {
+  setting < @design.settings.size
+    and levels.size == @design.noise_levels.size
+    and every at, point in levels {
+      point.noise == @design.noise_levels[at]
+        and point.heard == @heard_in(@design.condition_of(setting, at))
+        and point.total == @total_in(@design.condition_of(setting, at))
+    }
+}
+
+fn Tally.levels_of(self, setting: Size) -> List<Point> {
+  require setting < @design.settings.size
+  claim @are_levels_of(setting, result) and threshold.get_louder(result)
+
+  List.filled_by(@design.noise_levels.size, at => {
+    score = @by_condition[@design.condition_of(setting, at)]
+    Point { noise: @design.noise_levels[at], heard: score.heard, total: score.total }
   })
 }
 
 fn setting_result(setting: Str, levels: [Point]) -> SettingResult {
-  // A threshold is reported exactly when the levels beside it fall through half, and is within
-  // them.
-  claim result.levels == levels
-  claim (result.threshold_db is not none) == any loud in 0..levels.size {
-    any quiet in 0..loud {
-      2 * levels[quiet].heard > levels[quiet].total and 2 * levels[loud].heard < levels[loud].total
-    }
-  }
-
-  claim if result.threshold_db is some(estimate) {
-    levels.any(level => level.total > 0 and level.noise <= estimate)
-      and levels.any(level => level.total > 0 and level.noise >= estimate)
-  }
-
-  claim (result.status is :out_of_range) == (result.threshold_db is none)
+  proved require threshold.get_louder(levels)
+  claim result.setting == setting and result.levels == levels and result.follows_from_levels()
 
   found = SettingResult {
     setting,
