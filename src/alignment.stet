@@ -1,5 +1,7 @@
 // Lines an answer up with the true sentence, word by word and in order.
-import ./sentence { Word }
+part alignment_spec
+
+import ./sentence { max_words, Word }
 
 // What became of one spoken word. A number is the position of a typed word.
 pub type Outcome = heard(Size) | mistaken_for(Size) | missed
@@ -9,15 +11,15 @@ pub type Outcome = heard(Size) | mistaken_for(Size) | missed
 // likeness.
 const key_word_score = 1_000_000
 const other_word_score = 10_000
-
-// How many spoken words were credited to a typed word with this spelling.
-pub spec fn credits_for(word: Str, outcomes: [Outcome], typed: [Text]) -> Int {
-  outcomes.count(outcome => outcome is :heard(used) and used < typed.size and typed[used] == word)
-}
+type Likeness = Int where 0 <= it < other_word_score
 
 // Returns an outcome for each spoken word.
 pub fn align(spoken: [Word], typed: [Text]) -> List<Outcome> {
+  require spoken.size <= max_words
   claim result.size == spoken.size
+
+  // No key word that could be credited is passed over.
+  claim key_words_credited(spoken, result) == most_key_words(spoken, typed)
 
   // Credit goes only to the word itself or to a listed spelling.
   claim every at, outcome in result {
@@ -40,6 +42,8 @@ pub fn align(spoken: [Word], typed: [Text]) -> List<Outcome> {
   var outcomes = List<Outcome>(), next: Size = 0
   for at, word in spoken {
     invariant outcomes.size == at and next <= typed.size
+    invariant key_words_credited(spoken, outcomes) + most_from(spoken, typed, at, next)
+      == most_key_words(spoken, typed)
     invariant every each: Text {
       credits_for(each, outcomes, typed) <= typed[..next].count_of(each)
     }
@@ -49,7 +53,12 @@ pub fn align(spoken: [Word], typed: [Text]) -> List<Outcome> {
     }
 
     // Pass over the typed words that the best alignment has no use for.
-    while next < typed.size and best[at][next] == best[at][next + 1] { next += 1 }
+    while next < typed.size and best[at][next] == best[at][next + 1] {
+      invariant key_words_credited(spoken, outcomes) + most_from(spoken, typed, at, next)
+        == most_key_words(spoken, typed)
+
+      next += 1
+    }
 
     if next == typed.size or best[at][next] == best[at + 1][next] {
       outcomes.push(:missed)
@@ -65,9 +74,31 @@ pub fn align(spoken: [Word], typed: [Text]) -> List<Outcome> {
 // In the result, `[i][j]` is the highest total for the spoken words from i and the typed ones from
 // j.
 fn best_totals(spoken: [Word], typed: [Text]) -> List<List<Int>> {
+  require spoken.size <= max_words
+  claim has_shape(result, spoken, typed)
+  claim every i in 0..=spoken.size {
+    every j in 0..=typed.size { is_best_total(result, spoken, typed, i, j) }
+  }
+
   var best = List.filled(spoken.size + 1, List.filled(typed.size + 1, 0))
   for i, word in reverse spoken {
+    invariant has_shape(best, spoken, typed)
+    invariant every row in 0..=spoken.size {
+      every column in 0..=typed.size {
+        if row >= i or column == typed.size { is_best_total(best, spoken, typed, row, column) }
+      }
+    }
+
     for j, guess in reverse typed {
+      invariant has_shape(best, spoken, typed)
+      invariant every row in 0..=spoken.size {
+        every column in 0..=typed.size {
+          if row > i or column == typed.size or (row == i and column >= j) {
+            is_best_total(best, spoken, typed, row, column)
+          }
+        }
+      }
+
       paired = pair_score(word, guess) + best[i + 1][j + 1]
       best[i][j] = max(paired, max(best[i + 1][j], best[i][j + 1]))
     }
@@ -78,11 +109,17 @@ fn best_totals(spoken: [Word], typed: [Text]) -> List<List<Int>> {
 
 // A wrong word is paired with the one that it looks most like, and in a tie with a key word.
 fn pair_score(word: Word, guess: Str) -> Int {
+  claim if earns_credit(word, guess) {
+    result == key_word_score
+  } else {
+    0 <= result <= other_word_score
+  }
+
   if word.accepts(guess) {
     return if word.is_key { key_word_score } else { other_word_score }
   }
 
-  2 * (1 + shared_ends(word.spelling, guess)) + Int(word.is_key)
+  Likeness(2 * (1 + shared_ends(word.spelling, guess)) + Int(word.is_key))
 }
 
 // Counts the bytes that the two begin and end with in common.

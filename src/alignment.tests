@@ -45,12 +45,12 @@ type Name = cat | cap | dog | the
 data Spoken { name: Name, variant: Name, is_key: Bool }
 
 // Tries every way of crediting key words in order.
-fn most_key_words(spoken: [Spoken], typed: [Name]) -> Int {
+fn most_by_search(spoken: [Spoken], typed: [Name]) -> Int {
   first = spoken.first() else return 0
-  var most = most_key_words(spoken[1..], typed)
+  var most = most_by_search(spoken[1..], typed)
   for at, guess in typed {
     if first.is_key and (guess == first.name or guess == first.variant) {
-      most = max(most, 1 + most_key_words(spoken[1..], typed[at + 1..]))
+      most = max(most, 1 + most_by_search(spoken[1..], typed[at + 1..]))
     }
   }
 
@@ -70,5 +70,5 @@ test "no other alignment credits more key words" (sentence: List<Spoken>, answer
     if spoken[at].is_key and outcome is :heard(_) { credited += 1 }
   }
 
-  expect credited == most_key_words(spoken, typed)
+  expect credited == most_by_search(spoken, typed)
 }

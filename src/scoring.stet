@@ -9,7 +9,15 @@ pub Mark is Json { writes_null = true }
 
 // Returns a mark for each key word, in the order that they're spoken.
 pub fn mark(spoken: [Word], typed: [Text]) -> List<Mark> {
+  claim result.map(each => each.key_word)
+    == spoken.filter(word => word.is_key).map(word => word.spelling)
   claim result.size == spoken.count(word => word.is_key)
+
+  // As many are heard as any alignment could credit.
+  claim result.count(each => each.is_heard) == alignment.most_key_words(spoken, typed)
+
+  // No more are heard than the sentence has, or than words were typed.
+  claim alignment.most_key_words(spoken, typed) <= min(result.size, typed.size)
 
   // No word earns credit more often than it was typed.
   claim every word: Text {
@@ -30,6 +38,8 @@ pub fn mark(spoken: [Word], typed: [Text]) -> List<Mark> {
   outcomes = alignment.align(spoken, typed)
   var marks = List<Mark>()
   for at, word in spoken {
+    invariant marks.count(each => each.is_heard)
+      == alignment.key_words_credited(spoken, outcomes[..at])
     invariant every guess: Text {
       marks.count(each => each.is_heard and each.typed == guess)
         <= alignment.credits_for(guess, outcomes[..at], typed)
