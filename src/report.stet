@@ -1,12 +1,16 @@
 // What's reported of a closed study. Nothing that this reads can change after closing, so it works
 // each reply out afresh, and report.tests holds it to what earlier releases reported.
+part report_spec
+
 import error
 import format
 import json { Json }
+import ./alignment
+import ./design { Design }
 import ./easiness { Lead }
 import ./scoring { Mark }
 import ./seal { BrokenSeal }
-import ./state { State }
+import ./state { State, Trial }
 import ./tally { Confusion, SettingResult, Tally }
 import ./words
 
@@ -22,24 +26,50 @@ pub data MarkedAnswer {
 pub MarkedAnswer is Json { skip condition }
 
 // A trial that wasn't answered is left out, since it may never have been played.
-fn marked_answers(
-  state: State,
-  broken: BrokenSeal,
-  study_id: Str,
-  listener_id: Str,
-) -> List<MarkedAnswer> {
-  state.playlist(study_id, listener_id).filter_map(((sentence_id, trial)) => {
-    typed = try broken.typed(state, listener_id, sentence_id)
-    sentence = state.sentence_in(study_id, sentence_id)
-    MarkedAnswer {
+fn marked_answers(state: State, broken: BrokenSeal, listener_id: Str) -> List<MarkedAnswer> {
+  claim every condition: Int {
+    result.sum(answer => heard_in(answer, condition))
+      == heard_by(state, broken, listener_id, condition)
+  }
+
+  claim every condition: Int {
+    result.sum(answer => total_in(answer, condition))
+      == total_for(state, broken, listener_id, condition)
+  }
+
+  // Each is the listener's own answer, marked against the study's copy of its sentence.
+  claim every answer in result {
+    broken.typed(state, listener_id, answer.sentence) == answer.typed
+      and state.pools.row((broken.study_id(), answer.sentence)) is some(sentence)
+      and answer.marks == scoring.mark(sentence.words, words.split(answer.typed))
+  }
+
+  playlist = state.playlist(broken.study_id(), listener_id)
+  var marked = List<MarkedAnswer>()
+  for at, (sentence_id, trial) in playlist {
+    invariant every condition: Int {
+      marked.sum(answer => heard_in(answer, condition))
+        == playlist[..at].sum(entry => heard_at(state, broken, listener_id, entry, condition))
+    }
+
+    invariant every condition: Int {
+      marked.sum(answer => total_in(answer, condition))
+        == playlist[..at].sum(entry => total_at(state, broken, listener_id, entry, condition))
+    }
+
+    typed = broken.typed(state, listener_id, sentence_id) else continue
+    sentence = state.sentence_in(broken.study_id(), sentence_id)
+    marked.push(MarkedAnswer {
       position: trial.position,
       condition: trial.condition,
       sentence: sentence_id,
       said: sentence.text,
       typed,
       marks: scoring.mark(sentence.words, words.split(typed)),
-    }
-  })
+    })
+  }
+
+  marked
 }
 
 pub data Answers is Json { answers: List<MarkedAnswer> }
@@ -47,7 +77,7 @@ pub data Answers is Json { answers: List<MarkedAnswer> }
 pub fn answers(state: State, study_id: Str, listener_id: Str) -> Answers {
   broken = seal.break_seal(state, study_id)
   if not state.enrollments.has((study_id, listener_id)) { fail error.not_found() }
-  Answers { answers: marked_answers(state, broken, study_id, listener_id) }
+  Answers { answers: marked_answers(state, broken, listener_id) }
 }
 
 pub data EasySentence is Json { sentence: Text, text: Text, lead: format.Flat<Lead> }
@@ -61,17 +91,51 @@ pub data Results is Json {
   easy_sentences: List<EasySentence>,
 }
 
-pub fn results(state: State, study_id: Str) -> Results {
-  broken = seal.break_seal(state, study_id)
-  design = state.study(study_id).design
-  enrolled = state.enrollments.all().under(study_id).keys()
+fn add_up(state: State, broken: BrokenSeal, design: Design, listeners: [Text]) -> Tally {
+  claim result.design == design
+  claim every condition: Int {
+    result.heard_in(condition) == listeners.sum(id => heard_by(state, broken, id, condition))
+      and result.total_in(condition) == listeners.sum(id => total_for(state, broken, id, condition))
+  }
+
   var counts = Tally(design)
-  for (_, listener_id) in enrolled {
-    for answer in marked_answers(state, broken, study_id, listener_id) {
+  for done, listener_id in listeners {
+    invariant counts.design == design
+    invariant every condition: Int {
+      counts.heard_in(condition)
+          == listeners[..done].sum(id => heard_by(state, broken, id, condition))
+        and counts.total_in(condition)
+          == listeners[..done].sum(id => total_for(state, broken, id, condition))
+    }
+
+    spec earlier = counts
+    marked = marked_answers(state, broken, listener_id)
+    for at, answer in marked {
+      invariant counts.design == design
+      invariant every condition: Int {
+        counts.heard_in(condition)
+            == earlier.heard_in(condition) + marked[..at].sum(each => heard_in(each, condition))
+          and counts.total_in(condition)
+            == earlier.total_in(condition) + marked[..at].sum(each => total_in(each, condition))
+      }
+
       counts.add(answer.sentence, answer.condition, answer.marks)
     }
   }
 
+  counts
+}
+
+pub fn results(state: State, study_id: Str) -> Results {
+  claim succeeds == (state.studies.row(study_id) is some(study) and study.is_closed)
+  claim if succeeds {
+    reports_each_setting(state, seal.break_seal(state, study_id), result.settings)
+  }
+
+  broken = seal.break_seal(state, study_id)
+  design = state.study(study_id).design
+  enrolled = state.listeners_in(study_id)
+  counts = add_up(state, broken, design, enrolled)
   Results {
     listeners: enrolled.size,
     trials: enrolled.size * design.playlist_size(),

@@ -1,12 +1,13 @@
+import codec
+import sha256
+import ./design { NoiseLevel }
+import ./made_up { Plan }
+
 // A closed study's results must never change, but they aren't stored. So the files in recorded/
 // have what the first release reported of some made-up studies.
 //
-// If one of these tests fails, the change would alter the results of real studies that have already
+// If a change departs from them, it would alter the results of real studies that have already
 // closed. Don't record them again. Keep the old marking and statistics for those studies.
-import codec
-import sha256
-import ./made_up { Plan }
-
 const recorded_large: [u8] = embed "recorded/large.json"
 const recorded_digests: [u8] = embed "recorded/digests.txt"
 
@@ -50,4 +51,31 @@ test "2,000 small studies, which are full of ties, are reported as they first we
   set_time_limit(120s)
   batch = each(1..=40)
   expect digest_of_fifty_small_studies(batch) == lines_of(recorded_digests)[batch]
+}
+
+// The proof leaves out that the index gives each trial once, so this goes through the whole table.
+test "the counts agree with a plain recount, beside another study with the same listeners" (
+  seed: u64,
+) {
+  var state = only_study(made_up.small(seed), seed)
+  made_up.add_closed_study(edit state, "study2", made_up.small(~seed), ~seed)
+  (design, broken) = (state.study("study").design, seal.break_seal(state, "study"))
+  trials = state.trials.all().to_list().filter(((_, trial)) => trial.study == "study")
+  var marks = Map<(Text, NoiseLevel), List<Mark>>()
+  for ((listener, sentence), trial) in trials {
+    typed = broken.typed(state, listener, sentence) else continue
+    played = (design.setting_in(trial.condition), design.noise_level_in(trial.condition))
+    marks.get_or_insert(played, [])
+      .append(scoring.mark(state.sentence_in("study", sentence).words, words.split(typed)))
+  }
+
+  reported = results(state, "study")
+  expect reported.listeners == made_up.small(seed).listener_count and reported.trials == trials.size
+  expect reported.answers == state.answers.count_under("study")
+  for each in reported.settings {
+    for point in each.levels {
+      own = marks.get((each.setting, point.noise)) else []
+      expect point.total == own.size and point.heard == own.count(mark => mark.is_heard)
+    }
+  }
 }

@@ -17,8 +17,15 @@ pub fn break_seal(state: State, study_id: Str) -> BrokenSeal {
   BrokenSeal { reader: private_rows.read_as(study_id) }
 }
 
+pub fn BrokenSeal.study_id(self) -> Str { @reader.owner }
+
 // Returns none if the listener gave no answer.
 pub fn BrokenSeal.typed(self, state: State, listener_id: Str, sentence_id: Str) -> Typed? {
+  claim match state.answers.row((@study_id(), listener_id, sentence_id)) {
+    some(stored) => stored.read(@reader) is some(answer) and result == answer.typed
+    none => result is none
+  }
+
   sealed = try state.answers.get((@reader.owner, listener_id, sentence_id))
   (sealed.read(@reader) else panic("an answer is sealed by its own study")).typed
 }

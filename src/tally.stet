@@ -27,11 +27,24 @@ pub type Tally {
 }
 
 pub fn Tally.new(design: Design) -> Tally {
+  claim result.design == design
+  claim every condition: Int {
+    result.heard_in(condition) == 0 and result.total_in(condition) == 0
+  }
+
   Tally { design, by_condition: List.filled(design.condition_count(), Score {}) }
 }
 
 pub fn Tally.add(edit self, sentence_id: Str, condition: Size, marks: [Mark]) {
   require not marks.is_empty()
+  claim @design == old @design
+  claim every each: Int {
+    @heard_in(each)
+        == (old self).heard_in(each)
+          + (if each == condition { marks.count(mark => mark.is_heard) } else { 0 })
+      and @total_in(each)
+        == (old self).total_in(each) + (if each == condition { marks.size } else { 0 })
+  }
 
   @by_condition[condition].add(marks)
   @by_sentence.get_or_insert(sentence_id, Map()).get_or_insert(condition, Score {}).add(marks)
