@@ -29,6 +29,12 @@ pub fn deal(unheard: [Card], condition_count: Size, repeats: Size, edit rng: Rng
     }
   }
 
+  claim if result is some(playlist) {
+    every dealt in playlist {
+      dealt.condition < condition_count and unheard.has(dealt.card)
+    }
+  }
+
   if unheard.size < condition_count * repeats { return none }
   var cards = copy unheard
   rng.shuffle(edit cards)
@@ -41,6 +47,8 @@ pub fn deal(unheard: [Card], condition_count: Size, repeats: Size, edit rng: Rng
 fn running_order(condition_count: Size, repeats: Size, edit rng: Rng) -> List<Size> {
   claim result.size == condition_count * repeats
   claim every condition in 0..condition_count { result.count_of(condition) == repeats }
+
+  claim every condition in result { condition < condition_count }
 
   var order = List<Size>()
   for done in 0..repeats {
@@ -59,15 +67,24 @@ fn running_order(condition_count: Size, repeats: Size, edit rng: Rng) -> List<Si
 fn assign(take cards: List<Card>, conditions: [Size]) -> List<Deal> {
   require cards.size >= conditions.size
   claim result.map(dealt => dealt.condition) == conditions
+  claim every dealt in result { (old cards).has(dealt.card) }
 
   var due = List<Card?>()
   for condition in conditions {
+    invariant every card in cards { (old cards).has(card) }
+    invariant every each in due {
+      if each is some(card) { (old cards).has(card) }
+    }
+
     found = cards.find_where(card => card.turn.due == condition)
     due.push(found.map(at => cards.remove(at)))
   }
 
   var playlist = List<Deal>()
   for at, condition in conditions {
+    invariant every card in cards { (old cards).has(card) }
+    invariant every dealt in playlist { (old cards).has(dealt.card) }
+
     playlist.push(Deal { card: due[at] else cards.remove(0), condition })
   }
 

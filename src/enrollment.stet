@@ -1,11 +1,13 @@
 // The researchers' routes for enrolling a listener, and for the playlist that the institute then
 // plays to them.
+part enrollment_proof
+
 import error
 import json { Json }
 import random { Rng }
 import server/http { Created, Reply, Request, Response, Staff }
 import server/verbs { Verbs }
-import ./dealing { Card }
+import ./dealing { Card, Deal }
 import ./design { Decibels, Design }
 import ./paging { Listing, Wanted }
 import ./roles
@@ -95,6 +97,10 @@ fn deal_playlist(
   listener_id: Str,
   edit rng: Rng,
 ) {
+  claim if succeeds and has_saved(old state, study_id, listener_id, []) {
+    state.has_balanced_playlist(study_id, listener_id, design)
+  }
+
   var unheard = List<Card>()
   for ((_, sentence), turn) in state.turns.all().under(study_id).to_list() {
     if not state.trials.has((listener_id, sentence)) { unheard.push(Card { sentence, turn }) }
@@ -105,9 +111,20 @@ fn deal_playlist(
       "too few of the study's sentences are new to them",
       code: "too_few_sentences",
     )
+  spec is_first = has_saved(state, study_id, listener_id, [])
   for at, dealt in playlist {
+    invariant if is_first { has_saved(state, study_id, listener_id, playlist[..at]) }
+
     trial = Trial { study: study_id, position: at + 1, condition: dealt.condition }
     state.trials.insert((listener_id, dealt.card.sentence), trial)
     state.turns.put((study_id, dealt.card.sentence), dealt.next_turn(design.condition_count()))
+  }
+
+  prove if is_first { state.has_balanced_playlist(study_id, listener_id, design) } by {
+    prove every condition in 0..design.condition_count() {
+      state.trial_keys_in(study_id, listener_id, condition).size == design.repeats
+    } by {
+      saving_keeps_counts(state, study_id, listener_id, playlist, condition)
+    }
   }
 }

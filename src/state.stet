@@ -1,5 +1,7 @@
 // The stored data, and the rules that it follows. Rows are kept in memory, and each change is
 // synced to a log on disk before its response is sent.
+part balance
+
 import error
 import server/private_rows { Private }
 import server/saved_state { Tx }
@@ -41,12 +43,16 @@ pub EnrollmentIndexes is store.Indexes<(Text, Text), Enrollment> {
   fn add_keys(edit self, key: (Text, Text), _enrollment: Enrollment) { @listener.add(key.1) }
 }
 
-// A trial's place is its study, its listener and its position.
-pub data TrialIndexes { place: store.Index<(Text, Text, Int)> }
+// Both begin with the trial's study and its listener. Its place ends with its position.
+pub data TrialIndexes {
+  place: store.Index<(Text, Text, Int)>,
+  condition: store.Index<(Text, Text, Int)>,
+}
 
 pub TrialIndexes is store.Indexes<(Text, Text), Trial> {
   fn add_keys(edit self, key: (Text, Text), trial: Trial) {
     @place.add_unique((trial.study, key.0, trial.position))
+    @condition.add((trial.study, key.0, trial.condition))
   }
 }
 
@@ -192,6 +198,16 @@ pub State is saved_state.Stored {
     )
     proved require kept_enrollments
 
+    kept_playlists = tx.keeps_rule(
+      "trials are only saved with their enrollment, each in a place of the study's design",
+      deals_when_enrolling(before, after),
+    )
+    proved require kept_playlists
+
+    // This one is proved below, of valid states.
+    is_balanced = enrolls_with_balance(before, after)
+    tx.guard_rule("an enrollment has every condition equally often", is_balanced)
+
     kept_answers = tx.keeps_rule(
       "an answer is never changed or removed",
       after.answers.all_old_rows(before.answers, _ => false),
@@ -203,8 +219,22 @@ pub State is saved_state.Stored {
       answers_under_seal(before, after, tx),
     )
     proved require kept_seal
+
+    if not tx.skips_proof {
+      proved require if before.is_valid() { after.is_valid() }
+      proved require if before.is_valid() { is_balanced }
+    }
   }
 }
+
+// What the proofs of the rules need to know about rows that a change doesn't touch.
+pub spec fn State.is_valid(self) -> Bool {
+  every key: (Text, Text) {
+    if @trials.row(key) is some(trial) { @enrollments.row((trial.study, key.0)) is not none }
+  }
+}
+
+pub proof fn new_state_is_valid() { claim State {}.is_valid() }
 
 fn is_researcher(tx: Tx) -> Bool { tx.role >= roles.researcher }
 

@@ -84,9 +84,19 @@ test "a sentence that a listener was dealt is never dealt again or forgotten" {
   expect broken_rule(before, "rae", state => state.trials.remove(("ann", "cat"))) == rule
 }
 
-fn enroll_bob(edit state: State) {
-  state.enrollments.insert(("pilot", "bob"), Enrollment { name: "bob" })
+// Each trial is a sentence, its position and its condition.
+fn deal_trials(edit state: State, listener: Str, trials: [(Str, Int, Size)]) {
+  for (sentence, position, condition) in trials {
+    state.trials.insert((listener, sentence), Trial { study: "pilot", position, condition })
+  }
 }
+
+fn enroll_bob_with(edit state: State, trials: [(Str, Int, Size)]) {
+  state.enrollments.insert(("pilot", "bob"), Enrollment { name: "bob" })
+  deal_trials(edit state, "bob", trials)
+}
+
+fn enroll_bob(edit state: State) { enroll_bob_with(edit state, [("cat", 1, 1), ("hen", 2, 0)]) }
 
 fn deal_to_bob(edit state: State) { state.trials.insert(("bob", "cat"), first_trial()) }
 
@@ -94,12 +104,38 @@ test "researchers enroll listeners for good, while a study is open" {
   rule = "researchers enroll listeners for good, while a study is open"
   var before = pilot_state()
   expect broken_rule(before, "rae", enroll_bob) is none
-  expect broken_rule(before, "rae", deal_to_bob) is none
   expect broken_rule(before, "bob", enroll_bob) == rule
   expect broken_rule(before, "rae", state => state.enrollments.remove(("pilot", "ann"))) == rule
   close_pilot(edit before)
   expect broken_rule(before, "rae", enroll_bob) == rule
   expect broken_rule(before, "rae", deal_to_bob) == rule
+}
+
+test "trials are only saved with their enrollment, each in a place of the study's design" {
+  rule = "trials are only saved with their enrollment, each in a place of the study's design"
+  before = pilot_state()
+  expect broken_rule(before, "rae", deal_to_bob) == rule
+  expect broken_rule(before, "rae", state => deal_trials(edit state, "ann", [("hen", 2, 1)]))
+    == rule
+  (position, condition) = each((0, 1), (3, 1), (2, 2))
+  trials: [(Str, Int, Size)] = [("cat", 1, 0), ("hen", position, Size(condition))]
+  expect broken_rule(before, "rae", state => enroll_bob_with(edit state, trials)) == rule
+}
+
+test "an enrollment has every condition equally often" {
+  rule = "an enrollment has every condition equally often"
+  before = pilot_state()
+  trials: [(Str, Int, Size)] = [("cat", 1, 0), ("hen", 2, 1), ("owl", 2, 1)]
+  for count in 0..=3 {
+    expect broken_rule(before, "rae", state => enroll_bob_with(edit state, trials[..count]))
+      == if count == 2 { none } else { some(rule) }
+  }
+
+  same: Size = each(0, 1)
+  expect broken_rule(before, "rae", state => enroll_bob_with(edit state, [
+    ("cat", 1, same),
+    ("hen", 2, same),
+  ])) == rule
 }
 
 fn put_answer(edit state: State, sentence: Str, sealed_by: Str, typed: Typed) {
