@@ -101,6 +101,11 @@ fn deal_playlist(
     state.has_balanced_playlist(study_id, listener_id, design)
   }
 
+  // Only the study's own sentences are dealt and rotated.
+  claim every key: (Text, Text) {
+    (state.turns.row(key) is none) == ((old state).turns.row(key) is none)
+  }
+
   var unheard = List<Card>()
   for ((_, sentence), turn) in state.turns.all().under(study_id).to_list() {
     if not state.trials.has((listener_id, sentence)) { unheard.push(Card { sentence, turn }) }
@@ -111,9 +116,13 @@ fn deal_playlist(
       "too few of the study's sentences are new to them",
       code: "too_few_sentences",
     )
+  prove every card in unheard { state.turns.row((study_id, card.sentence)) is not none }
   spec is_first = has_saved(state, study_id, listener_id, [])
   for at, dealt in playlist {
     invariant if is_first { has_saved(state, study_id, listener_id, playlist[..at]) }
+    invariant every key: (Text, Text) {
+      (state.turns.row(key) is none) == ((old state).turns.row(key) is none)
+    }
 
     trial = Trial { study: study_id, position: at + 1, condition: dealt.condition }
     state.trials.insert((listener_id, dealt.card.sentence), trial)

@@ -186,6 +186,10 @@ pub State is saved_state.Stored {
       tx.keeps_rule("a study's sentences are fixed when it begins", keeps_pools(before, after))
     proved require kept_pools
 
+    kept_copies =
+      tx.keeps_rule("a study's sentences are copies of the bank's", copies_from_bank(before, after))
+    proved require kept_copies
+
     kept_trials = tx.keeps_rule(
       "a sentence that a listener was dealt is never dealt again or forgotten",
       after.trials.all_old_rows(before.trials, _ => false),
@@ -204,7 +208,9 @@ pub State is saved_state.Stored {
     )
     proved require kept_playlists
 
-    // This one is proved below, of valid states.
+    // These two are proved below, of valid states.
+    is_from_pool = deals_from_pool(before, after)
+    tx.guard_rule("a trial's sentence is one of its study's", is_from_pool)
     is_balanced = enrolls_with_balance(before, after)
     tx.guard_rule("an enrollment has every condition equally often", is_balanced)
 
@@ -222,6 +228,7 @@ pub State is saved_state.Stored {
 
     if not tx.skips_proof {
       proved require if before.is_valid() { after.is_valid() }
+      proved require if before.is_valid() { is_from_pool }
       proved require if before.is_valid() { is_balanced }
     }
   }
@@ -229,9 +236,12 @@ pub State is saved_state.Stored {
 
 // What the proofs of the rules need to know about rows that a change doesn't touch.
 pub spec fn State.is_valid(self) -> Bool {
-  every key: (Text, Text) {
+  (every key: (Text, Text) {
     if @trials.row(key) is some(trial) { @enrollments.row((trial.study, key.0)) is not none }
-  }
+  })
+    and every key: (Text, Text) {
+      if @turns.row(key) is not none { @pools.row(key) is not none }
+    }
 }
 
 pub proof fn new_state_is_valid() { claim State {}.is_valid() }
@@ -267,6 +277,17 @@ fn only_closes(before: State, after: State) -> Bool {
 
 fn keeps_pools(before: State, after: State) -> Bool {
   after.pools.all_changes(before.pools, ((study, _), _, _) => not before.studies.has(study))
+}
+
+// With the next, this ties what a listener is played to the bank's id that's recorded for it.
+fn copies_from_bank(before: State, after: State) -> Bool {
+  after.pools.all_changes(before.pools, ((_, id), _, now) => now == after.sentences.get(id))
+}
+
+fn deals_from_pool(before: State, after: State) -> Bool {
+  after.trials.all_changes(before.trials, ((_, sentence), _, now) => {
+    now is none or (now is some(trial) and after.pools.has((trial.study, sentence)))
+  })
 }
 
 fn enrolls_in_time(before: State, after: State, tx: Tx) -> Bool {

@@ -1,12 +1,15 @@
 // These tests break each rule in `State.rules` on purpose. The routes never do, so nothing else
 // would notice if a rule were weakened or removed.
 
-// A State with an open study, "pilot", whose only sentence is "cat". Ann has been dealt it.
+// A State with an open study, "pilot", of three sentences. Ann has been dealt "cat".
 fn pilot_state() -> State {
   var state = State {}
-  state.sentences.insert("cat", spoken("cat"))
   state.studies.insert("pilot", pilot())
-  state.pools.insert(("pilot", "cat"), spoken("cat"))
+  for id in ["cat", "hen", "owl"] {
+    state.sentences.insert(id, spoken(id))
+    state.pools.insert(("pilot", id), spoken(id))
+  }
+
   state.enrollments.insert(("pilot", "ann"), Enrollment { name: "ann" })
   state.trials.insert(("ann", "cat"), first_trial())
   state
@@ -76,6 +79,21 @@ test "a study's sentences are fixed when it begins" {
   }
 }
 
+fn begin_study_with(edit state: State, id: Str, sentence: Sentence) {
+  state.studies.insert("later", pilot())
+  state.pools.insert(("later", id), sentence)
+}
+
+test "a study's sentences are copies of the bank's" {
+  rule = "a study's sentences are copies of the bank's"
+  before = pilot_state()
+  expect broken_rule(before, "rae", state => begin_study_with(edit state, "cat", spoken("cat")))
+    is none
+  id = each("hen", "dog")
+  expect broken_rule(before, "rae", state => begin_study_with(edit state, id, spoken("cat")))
+    == rule
+}
+
 test "a sentence that a listener was dealt is never dealt again or forgotten" {
   rule = "a sentence that a listener was dealt is never dealt again or forgotten"
   before = pilot_state()
@@ -120,6 +138,13 @@ test "trials are only saved with their enrollment, each in a place of the study'
   (position, condition) = each((0, 1), (3, 1), (2, 2))
   trials: [(Str, Int, Size)] = [("cat", 1, 0), ("hen", position, Size(condition))]
   expect broken_rule(before, "rae", state => enroll_bob_with(edit state, trials)) == rule
+}
+
+test "a trial's sentence is one of its study's" {
+  expect broken_rule(pilot_state(), "rae", state => enroll_bob_with(edit state, [
+    ("cat", 1, 0),
+    ("dog", 2, 1),
+  ])) == "a trial's sentence is one of its study's"
 }
 
 test "an enrollment has every condition equally often" {
