@@ -28,6 +28,23 @@ test "a listener answers each position once, and sees only their progress" {
   })
 }
 
+test "a listener's playlists come a page at a time, each with its own progress" {
+  with_server(() => {
+    (ann, first) = ann_in_a_study()
+    ada = admin()
+    second = add_study(ada, add_sentences(ada, "blue", 4)).text_at("id")
+    expect enroll_in(ada, second, "ann").status() == 201
+    expect send_answer(ann, second, 4, "fox").status() == 204
+
+    page = ann.get("/playlists?limit=1")
+    expect page.int_at("items.size") == 1 and page.text_at("items.0.id") == first
+    expect page.json_at("items.0.unanswered") == "[1,2,3,4]"
+    last = ann.get("/playlists?limit=1&from={page.text_at("next")}")
+    expect last.text_at("items.0.id") == second and last.json_at("next") == "null"
+    expect last.json_at("items.0.unanswered") == "[1,2,3]"
+  })
+}
+
 test "an answer needs a trial of the caller's own, in an open study" {
   with_server(() => {
     (ann, study) = ann_in_a_study()

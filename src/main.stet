@@ -24,6 +24,13 @@ import ./studies
 claim never uses private_rows.read_as except [seal.break_seal]
 
 fn add_routes(edit router: http.Router<Text>) {
+  // These are all that a listener can call. Before adding one, cover it in no_feedback.stet.
+  claim before http.Router.adds(_, route, _) {
+    route.entry is :staff
+      or route.text is "GET /playlists" | "GET /playlists/:id" | "POST /playlists/:id/answers"
+        | "POST /join" | "POST /login" | "POST /logout" | "GET /healthz"
+  }
+
   accounts.add_routes(edit router)
   admin.add_routes(edit router)
   bank.add_routes(edit router)

@@ -43,6 +43,8 @@ pub EnrollmentIndexes is store.Indexes<(Text, Text), Enrollment> {
   fn add_keys(edit self, key: (Text, Text), _enrollment: Enrollment) { @listener.add(key.1) }
 }
 
+pub type Enrollments = store.Table<(Text, Text), Enrollment, store.InMemory, EnrollmentIndexes>
+
 // Both begin with the trial's study and its listener. Its place ends with its position.
 pub data TrialIndexes {
   place: store.Index<(Text, Text, Int)>,
@@ -67,8 +69,7 @@ pub type State {
   pub turns: store.Table<(Text, Text), Turn> = store.Table(),  // by study and sentence
 
   // By study and listener.
-  pub enrollments: store.Table<(Text, Text), Enrollment, store.InMemory, EnrollmentIndexes> =
-    store.Table(),
+  pub enrollments: Enrollments = store.Table(),
 
   // By listener and sentence. The key leaves out the study, so that there's no room to give a
   // listener a sentence twice.
