@@ -22,6 +22,7 @@ import ./studies
 
 // With the claims on `break_seal`, this shows that an answer can't be read while its study is open.
 claim never uses private_rows.read_as except [seal.break_seal]
+claim never uses private_rows.Private.read_for_index
 
 fn add_routes(edit router: http.Router<Text>) {
   // These are all that a listener can call. Before adding one, cover it in no_feedback.stet.

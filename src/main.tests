@@ -2,7 +2,7 @@
 import json
 import server/access_test { Customer }
 import server/request_search
-import server/scenarios { anonymous }
+import server/scenarios { Reply, TestClient, anonymous }
 import server/two_worlds
 import ./scenes {
   add_sentence, add_sentences, add_study, admin, appoint_researcher, enroll_in, log_in, send_answer,
@@ -69,6 +69,86 @@ test "a listener can't tell what was said or whether they were right, even after
     study = add_study(ada, add_sentences(ada, "red", 3) + [secret.text_at("id")]).text_at("id")
     _ = enroll_in(ada, study, "ann")
     for position in 1..=4 { _ = send_answer(ann, study, position, "the blue hen sang") }
+    _ = ann.delete("/sentences/{secret.text_at("id")}")
     if is_closed { _ = ada.post("/studies/{study}/close", "") }
   })
+}
+
+// Each design has four trials, so it's only what they are that differs.
+fn add_design(researcher: TestClient, design: Str, sentences: List<Text>) -> Reply {
+  fields = `"title": "Pilot", "sentences": ` + json.encode(sentences)
+  reply = researcher.post("/studies", "\{{fields}, {design}}")
+  expect reply.int_at("playlist_size") == 4
+  reply
+}
+
+// Ann has to be able to try a new answer, a second one and one that comes too late.
+fn answer_some(ada: TestClient, ann: TestClient, study: Str, is_closed: Bool) {
+  for position in [1, 3, 3, 5] { _ = send_answer(ann, study, position, "the red fox") }
+  if is_closed { _ = ada.post("/studies/{study}/close", "") }
+  _ = send_answer(ann, study, 2, "the red fox")
+}
+
+test "a listener can't tell a study's settings or noise levels, or how many it has" {
+  set_time_limit(5m)
+  is_closed = each(false, true)
+  two_worlds.run(with_server, worlds => {
+    (ada, ann) = (admin(), sign_up("ann"))
+    sentences = add_sentences(ada, "red", 4)
+    secret = worlds.secretly_either(
+      owner: ada,
+      outsiders: [ann, anonymous()],
+      () => add_design(
+        ada,
+        `"settings": ["off", "strong"], "noise_levels_db": [55, 70]`,
+        sentences,
+      ),
+      () => add_design(ada, `"settings": ["mild"], "noise_levels_db": [-3, 0, 3.5, 6]`, sentences),
+    )
+    expect enroll_in(ada, secret.text_at("id"), "ann").status() == 201
+    _ = ann.delete("/sentences/{sentences[0]}")
+    answer_some(ada, ann, secret.text_at("id"), is_closed)
+  })
+}
+
+// The dealer shuffles, so Ann's playlist is dealt first in one world and second in the other.
+test "a listener can't tell which setting, level or sentence a trial has" {
+  set_time_limit(5m)
+  is_closed = each(false, true)
+  two_worlds.run(with_server, worlds => {
+    (ada, ann, _) = (admin(), sign_up("ann"), sign_up("bob"))
+    sentences = add_sentences(ada, "red", 4)
+    study = add_study(ada, sentences).text_at("id")
+    _ = worlds.secretly_either(
+      owner: ada,
+      outsiders: [ann, anonymous()],
+      () => ["ann", "bob"].map(name => enroll_in(ada, study, name))[0],
+      () => ["bob", "ann"].map(name => enroll_in(ada, study, name))[1],
+    )
+    _ = ann.delete("/sentences/{sentences[0]}")
+    answer_some(ada, ann, study, is_closed)
+  })
+}
+
+// Ann can't read her answer either, so the position differs too, to show that the worlds do.
+test "until closing, not even the admin can tell what was typed" {
+  set_time_limit(5m)
+  two_worlds.run(
+    with_server,
+    worlds => {
+      (ada, ann, bob) = (admin(), sign_up("ann"), sign_up("bob"))
+      sentences = add_sentences(ada, "red", 4)
+      study = add_study(ada, sentences).text_at("id")
+      for name in ["ann", "bob"] { expect enroll_in(ada, study, name).status() == 201 }
+      _ = worlds.secretly_either(
+        owner: ann,
+        outsiders: [ada, bob],
+        () => send_answer(ann, study, 1, "the red fox ran"),
+        () => send_answer(ann, study, 2, ""),
+      )
+      for outsider in [ada, bob] { _ = outsider.delete("/sentences/{sentences[0]}") }
+      worlds.also_get(["/studies/{study}/results", "/studies/{study}/listeners/ann/answers"])
+    },
+    except: ["POST /studies/:id/close"],
+  )
 }
