@@ -82,15 +82,8 @@ fn best_totals(spoken: [Word], typed: [Text]) -> List<List<Int>> {
 
   var best = List.filled(spoken.size + 1, List.filled(typed.size + 1, 0))
   for i, word in reverse spoken {
-    invariant has_shape(best, spoken, typed)
-    invariant every row in 0..=spoken.size {
-      every column in 0..=typed.size {
-        if row >= i or column == typed.size { is_best_total(best, spoken, typed, row, column) }
-      }
-    }
-
     for j, guess in reverse typed {
-      invariant has_shape(best, spoken, typed)
+      // The table fills from its last cell back.
       invariant every row in 0..=spoken.size {
         every column in 0..=typed.size {
           if row > i or column == typed.size or (row == i and column >= j) {

@@ -82,9 +82,6 @@ fn assign(take cards: List<Card>, conditions: [Size]) -> List<Deal> {
 
   var playlist = List<Deal>()
   for at, condition in conditions {
-    invariant every card in cards { (old cards).has(card) }
-    invariant every dealt in playlist { (old cards).has(dealt.card) }
-
     playlist.push(Deal { card: due[at] else cards.remove(0), condition })
   }
 

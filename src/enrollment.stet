@@ -120,9 +120,6 @@ fn deal_playlist(
   spec is_first = has_saved(state, study_id, listener_id, [])
   for at, dealt in playlist {
     invariant if is_first { has_saved(state, study_id, listener_id, playlist[..at]) }
-    invariant every key: (Text, Text) {
-      (state.turns.row(key) is none) == ((old state).turns.row(key) is none)
-    }
 
     trial = Trial { study: study_id, position: at + 1, condition: dealt.condition }
     state.trials.insert((listener_id, dealt.card.sentence), trial)

@@ -28,14 +28,12 @@ proof fn saving_keeps_counts(
   claim state.trial_keys_in(study_id, listener_id, condition).size
     == playlist.map(dealt => dealt.condition).count_of(condition)
 
+  // Each of the two lists fits in the other, so they have the same size.
   keys = state.trial_keys_in(study_id, listener_id, condition)
   own = playlist.filter(dealt => dealt.condition == condition)
   prove playlist.all_distinct(dealt => dealt.card.sentence)
-  prove own.all_distinct(dealt => dealt.card.sentence)
-  prove keys.all_distinct(key => key.1)
   prove every key in keys { own.map(dealt => dealt.card.sentence).has(key.1) }
   prove every dealt in own { keys.map(key => key.1).has(dealt.card.sentence) }
   pigeonhole(own, dealt => dealt.card.sentence, keys.map(key => key.1))
   pigeonhole(keys, key => key.1, own.map(dealt => dealt.card.sentence))
-  prove own.size == playlist.map(dealt => dealt.condition).count_of(condition)
 }

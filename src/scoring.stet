@@ -38,6 +38,7 @@ pub fn mark(spoken: [Word], typed: [Text]) -> List<Mark> {
   outcomes = alignment.align(spoken, typed)
   var marks = List<Mark>()
   for at, word in spoken {
+    // The marks so far credit just the key words that the alignment did.
     invariant marks.count(each => each.is_heard)
       == alignment.key_words_credited(spoken, outcomes[..at])
     invariant every guess: Text {

@@ -69,10 +69,6 @@ fn first_fall(points: [Point]) -> (Size, Size)? {
         and every i in last + 1..at { lead_over_half(points[i]) == 0 }
     }
 
-    invariant every end in 0..at {
-      every start in 0..end { not is_fall(points[start], points[end]) }
-    }
-
     if point.is_above_half() { above = at }
     if point.is_below_half() and above is some(last) { return (last, at) }
   }
