@@ -40,6 +40,7 @@
   A wrong word is then paired with the spoken word whose beginning and end it shares most of.
 - A level that's at exactly half, between one above and one below, is the threshold. If there are
   several in a row, it's midway between the first and the last.
-- Results aren't stored, but worked out from the closed study whenever they're asked for. So a change
-  to the marking or the statistics would break rule 7 for earlier studies, unless it stores theirs
-  first.
+- A threshold is rounded to the nearest tenth of a decibel, and a tie goes to the louder.
+- Results aren't stored, but worked out from the closed study whenever they're asked for. So to keep
+  rule 7, a change to the marking or the statistics has to store earlier studies' results first, or
+  leave those studies on the old ones.

@@ -75,23 +75,48 @@ were spoken, whatever their case or punctuation. Trials with no answer are left 
 
 ## What's proved, and what's tested
 
-Proved, taking the server library's storage and sign-in on trust:
-- A listener has at most one trial for each sentence in the bank, across all studies, and no route
-  replaces or removes one. A sentence that a study has keeps its text and stays in the bank.
-- In a marked answer, no word earns credit more often than it was typed, and a key word is only
-  credited for itself or a listed variant. Splitting text into words, finding the best alignment and
-  adding up the marks are only tested.
-- A setting gets an estimate exactly when more than half was heard at one level and less at a later
-  one, and the estimate is never beyond the levels that were answered. Its exact value, and gathering
-  each setting's levels in order of noise, are only tested.
-- The dealer returns every condition `repeats` times, and only refuses when it has too few sentences.
-  Choosing and rotating the sentences, and saving the playlist, are only tested.
-- An answer can only be given by its own listener while the study is open, is never changed, and
-  can't be read before closing. It's in the data folder unencrypted, though.
-- A closed study never reopens, and its design, sentences, trials and answers never change.
-- The routes for the bank, studies, enrollment, results and the admin are closed to listeners.
+The numbers are those of the rules in NOTES.md. The proofs take the server library's storage and
+sign-in on trust, and don't rule out a request that ends in a 500.
 
-Checked at every change: the bank doesn't take a sentence or a recording that it already has.
+1. **No sentence twice.** Proved: a listener has at most one trial for each sentence in the bank,
+   across all studies, and no route replaces or removes one. A trial's sentence is one of its
+   study's, which are copies of the bank's. A sentence that a study has keeps its text and stays in
+   the bank. Checked at every change: the bank doesn't take a sentence or a recording that it
+   already has. Recognizing one is only tested.
+2. **Marking.** Proved: no word earns credit more often than it was typed, and a key word is only
+   credited for itself or a listed variant. An answer gets as many key words as can be credited in
+   order, so a right one gets them all. `key_words_heard` and `key_words` add up the stored answers
+   of that setting and level. Only tested: splitting text into words, reading a researcher's key
+   words and variants, which word a wrong one is paired with, and that the store's index lists each
+   trial just once.
+3. **Thresholds.** Proved: each setting is reported with its own counts at each noise level. It gets
+   a threshold exactly when more than half was heard at one level and less at a louder one. That
+   lies between the two levels of the quietest fall, at the nearest tenth of a decibel to where the
+   line crosses half, or midway along any levels at exactly half. `reason` and `irregular` are right.
+4. **Sealed answers.** Proved: an answer can only be given by its own listener while the study is
+   open, is never changed, and can't be read before closing. A listener's first answer to an open
+   trial is taken as it was typed, once it has passed the limits on its size. Tested: no reply
+   depends on what was typed until the study closes. It's in the data folder unencrypted, though.
+5. **No feedback.** Proved: a listener can only call the three `/playlists` routes, those for signing
+   in and out, and `/healthz`. What src/progress.stet replies or refuses for those three depends only
+   on who's enrolled, a study's title, whether it has closed, a playlist's size and which positions
+   are answered. So it doesn't depend on any sentence, setting, noise level or answer's text. Only
+   tested: that the handlers send just that, and that the other routes give nothing away. Nothing
+   checks how long a reply takes.
+6. **Balance.** Proved: every enrollment is saved with `repeats` trials for each setting at each
+   level, and no others, and no route adds one later. The dealer only refuses when it has too few
+   sentences. Only tested: choosing, rotating and ordering the sentences, and that the playlist
+   which a researcher is sent is the one that was saved.
+7. **Closed studies.** Proved: a closed study never reopens, and its design, sentences, enrollments,
+   trials and answers never change. That a later release reports it in the same way is only tested.
+   src/recorded/ has what the first release reported of a messy study of 4,800 trials and of 2,000
+   small ones, and their results and marked answers have to match it byte for byte.
 
-Only tested: that a listener's own routes give no feedback, that only the admin manages accounts,
-confusions, easy sentences, simultaneous requests, recovery from crashes and the largest study.
+The proofs of the rules about stored data cover every route, and each change is checked against
+those rules as well. They don't look again at rows that were saved before a rule was added. The
+proofs about results stop at the values that src/report.stet returns, and sending those as JSON is
+only tested.
+
+Also only tested: that it takes a researcher to use the staff's routes and the admin to manage
+accounts, confusions, easy sentences, the counts of listeners, trials and answers, simultaneous
+requests, recovery from crashes and the largest study.

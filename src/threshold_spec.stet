@@ -21,7 +21,8 @@ pub spec fn cross_half(points: [Point]) -> Bool {
   }
 }
 
-// The threshold is between the two levels of the quietest fall, and exactly where NOTES.md puts it.
+// The threshold is between the two levels of the quietest fall, and at the right place between
+// them.
 pub spec fn is_threshold_of(points: [Point], level: Decibels) -> Bool {
   any quiet in points {
     any loud in points {
