@@ -1,5 +1,5 @@
 import server/scenarios { anonymous }
-import ./scenes { add_sentence, admin, sign_up, with_server }
+import ./scenes { add_sentence, add_sentences, add_study, admin, sign_up, with_server }
 
 with scenarios
 
@@ -67,5 +67,15 @@ test "the bank is listed in pages, without the sentences that were removed" {
     second = ada.get("/sentences?limit=1&from={first.text_at("next")}")
     expect first.text_at("items.0.text") == "one" and second.text_at("items.0.text") == "three"
     expect second.json_at("next") == "null"
+  })
+}
+
+test "a sentence that a study has is still recognized after its variants are dropped" {
+  with_server(() => {
+    ada = admin()
+    id = ada.post("/sentences", grey_cat).text_at("id")
+    expect add_study(ada, add_sentences(ada, "red", 3) + [id]).status() == 201
+    expect ada.put("/sentences/{id}/marking", `{"key_words": ["cat"]}`).status() == 200
+    expect add_sentence(ada, "The gray cat sat.", ["cat"]).status() == 409
   })
 }
