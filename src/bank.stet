@@ -5,7 +5,7 @@ import server/http { Created, Reply, Request, Response, Staff }
 import server/verbs { Verbs }
 import ./paging { Listing, Wanted }
 import ./sentence { KeyWords, Recording, Sentence, SentenceText, Variants }
-import ./state { database }
+import ./state { database, State }
 
 pub fn add_routes(edit router: http.Router<Text>) {
   claim before http.Router.adds(_, route, _) { route.entry is :staff }
@@ -60,9 +60,14 @@ fn add(caller: Staff<Text>, request: Request, new: NewSentence) -> Response {
       fail error.conflict("another sentence has that recording", code: "recording_taken")
     }
 
+    refuse_twin(state, id, sentence)
     state.sentences.insert(id, sentence)
     Created(view(id, sentence)).respond()
   })
+}
+
+fn refuse_twin(state: State, id: Str, sentence: Sentence) {
+  if state.has_twin(id, sentence) { fail error.conflict("The bank already has that sentence.") }
 }
 
 data Marking is Json { key_words: KeyWords, variants: Variants = Map() }
@@ -72,6 +77,7 @@ fn revise_marking(caller: Staff<Text>, request: Request, id: Str, marking: Marki
   database.write(request, caller, (state, _) => {
     current = error.found(state.sentences.get(id))
     revised = Sentence(current.text, current.recording, marking.key_words, marking.variants)
+    refuse_twin(state, id, revised)
     state.sentences.put(id, revised)
     http.json_of(200, view(id, revised))
   })

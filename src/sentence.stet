@@ -17,8 +17,6 @@ pub data Word { spelling: Text, is_key: Bool, variants: List<Text> = [] }
 
 pub fn Word.accepts(self, typed: Str) -> Bool { typed == @spelling or @variants.has(typed) }
 
-pub fn Word.spellings(self) -> List<Text> { [@spelling] + @variants }
-
 // `recording` is the institute's name for the audio, which isn't kept here.
 pub data Sentence { text: SentenceText, recording: Recording, words: List<Word> }
 
@@ -52,19 +50,45 @@ pub fn Sentence.key_words(self) -> List<Text> {
   @words.filter(word => word.is_key).map(word => word.spelling)
 }
 
-// Two sentences that sound alike share one of these, so the bank is indexed by them.
+// Two sentences that sound alike share one of these, so sentences are indexed by them.
 pub fn Sentence.last_spellings(self) -> List<Text> {
-  @words.last_items(1).flat_map(word => word.spellings())
+  claim every spelling: Text { result.has(spelling) == @may_end_with(spelling) }
+
+  last = @words.last() else return []
+  [last.spelling] + last.variants
 }
 
 // Whether the two are the same sentence, apart from case, punctuation and listed spellings.
 pub fn Sentence.sounds_like(self, other: Sentence) -> Bool {
-  if @words.size != other.words.size { return false }
+  claim result == are_alike(self, other)
+
+  if @words.is_empty() or @words.size != other.words.size { return false }
   for at, word in @words {
-    if not other.words[at].spellings().any(spelling => word.accepts(spelling)) { return false }
+    theirs = other.words[at]
+    is_shared = word.accepts(theirs.spelling) or theirs.variants.any(each => word.accepts(each))
+    if not is_shared { return false }
   }
 
   true
+}
+
+// Whether both can be written with the same words.
+pub spec fn are_alike(one: Sentence, other: Sentence) -> Bool {
+  0 < one.words.size == other.words.size
+    and every at, word in one.words { share_a_spelling(word, other.words[at]) }
+}
+
+pub spec fn Sentence.may_end_with(self, spelling: Str) -> Bool {
+  @words.last() is some(word) and is_spelling_of(word, spelling)
+}
+
+spec fn share_a_spelling(one: Word, other: Word) -> Bool {
+  is_spelling_of(one, other.spelling)
+    or any variant in other.variants { is_spelling_of(one, variant) }
+}
+
+spec fn is_spelling_of(word: Word, spelling: Str) -> Bool {
+  spelling == word.spelling or word.variants.has(spelling)
 }
 
 fn spoken_word(spoken: [Text], listed: Str, field: Str) -> Text {

@@ -1,6 +1,6 @@
 // The stored data, and the rules that it follows. Rows are kept in memory, and each change is
 // synced to a log on disk before its response is sent.
-part balance
+part balance, twins
 
 import error
 import server/private_rows { Private }
@@ -9,7 +9,7 @@ import server/store
 import ./dealing { Turn }
 import ./design { Design }
 import ./roles
-import ./sentence { Sentence }
+import ./sentence { are_alike, Sentence }
 
 pub type Title = Text where 1 <= it.size <= 200
 pub data Study { title: Title, design: Design, is_closed: Bool = false }
@@ -26,6 +26,11 @@ pub data SentenceIndexes { recording: store.Index<Text>, last_word: store.Index<
 
 pub SentenceIndexes is store.Indexes<Text, Sentence> {
   fn add_keys(edit self, _id: Text, sentence: Sentence) {
+    claim every spelling: Text {
+      @last_word.has(spelling)
+        == ((old self).last_word.has(spelling) or sentence.may_end_with(spelling))
+    }
+
     @recording.add_unique(sentence.recording)
     for spelling in sentence.last_spellings() { @last_word.add(spelling) }
   }
@@ -140,18 +145,6 @@ pub fn State.is_in_a_study(self, sentence_id: Str) -> Bool {
   @pools.count_by(it => it.sentence, sentence_id) > 0
 }
 
-// Whether the bank has this sentence under some id other than `id`. With two ids for one sentence,
-// a listener could be dealt both.
-pub fn State.has_twin(self, id: Str, sentence: Sentence) -> Bool {
-  for spelling in sentence.last_spellings() {
-    for row in @sentences.all_with_key(it => it.last_word, spelling) {
-      if row.key() != id and row.value().sounds_like(sentence) { return true }
-    }
-  }
-
-  false
-}
-
 pub State is saved_state.Stored {
   keeps_members = true
 
@@ -161,12 +154,8 @@ pub State is saved_state.Stored {
     State { sentences: _, studies: _, pools: _, turns: _, enrollments: _, trials: _, answers: _ } =
       after
 
-    // A request may break this one, and then gets 409 with the message. The rest are proved.
-    tx.guard_rule(
-      "the bank has each sentence once",
-      adds_no_twins(before, after),
-      message: "The bank already has that sentence.",
-    )
+    kept_ids = tx.keeps_rule("a sentence has only one id", adds_no_twins(before, after))
+    proved require kept_ids
 
     kept_by_researchers = tx.keeps_rule(
       "only researchers change the bank or a study",
@@ -231,6 +220,8 @@ pub State is saved_state.Stored {
       proved require if before.is_valid() { after.is_valid() }
       proved require if before.is_valid() { is_from_pool }
       proved require if before.is_valid() { is_balanced }
+      proof twins_never_get_in(before, after)
+      proved require if before.has_no_twins() { after.has_no_twins() }
     }
   }
 }
@@ -248,12 +239,6 @@ pub spec fn State.is_valid(self) -> Bool {
 pub proof fn new_state_is_valid() { claim State {}.is_valid() }
 
 fn is_researcher(tx: Tx) -> Bool { tx.role >= roles.researcher }
-
-fn adds_no_twins(before: State, after: State) -> Bool {
-  after.sentences.all_changes(before.sentences, (id, _, now) => {
-    not (now is some(sentence) and after.has_twin(id, sentence))
-  })
-}
 
 fn is_set_up_by_researchers(before: State, after: State, tx: Tx) -> Bool {
   after.sentences.all_changes(before.sentences, (_, _, _) => is_researcher(tx))

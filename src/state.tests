@@ -37,6 +37,19 @@ fn close_pilot(edit state: State) {
   state.studies.put("pilot", Study { ..pilot(), is_closed: true })
 }
 
+test "a sentence has only one id" {
+  rule = "a sentence has only one id"
+  var before = pilot_state()
+  again = Sentence("the CAT sat!", "again.wav", ["sat"], Map())
+  expect broken_rule(before, "rae", state => state.sentences.insert("again", again)) == rule
+
+  // Only a study's copy of "hen" has this variant.
+  varied = Sentence("The hen sat", "hen.wav", ["hen"], Map.of_pairs([("hen", ["henn"])]))
+  before.pools.put(("pilot", "hen"), varied)
+  expect broken_rule(before, "rae", state => state.sentences.put("hen", varied)) is none
+  expect broken_rule(before, "rae", state => state.sentences.insert("henn", spoken("henn"))) == rule
+}
+
 test "only researchers change the bank or a study" {
   rule = "only researchers change the bank or a study"
   before = pilot_state()
