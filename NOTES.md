@@ -10,8 +10,8 @@
 - **What if results fall through half more than once?** The quietest fall gives the threshold, and
   the setting is marked `irregular`.
 - **When are two sentences the same?** When they have the same recording, or the same words apart
-  from case, punctuation and the variants that the bank lists. Any other difference, such as "ice
-  cream" and "icecream", makes a new sentence.
+  from case, punctuation and the variants that the bank or any study lists. Any other difference,
+  such as "ice cream" and "icecream", makes a new sentence.
 - **Who plays the audio?** The institute does. The service keeps each recording's name, and shows
   the playlist only to researchers.
 

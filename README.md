@@ -81,8 +81,9 @@ sign-in on trust, and don't rule out a request that ends in a 500.
 1. **No sentence twice.** Proved: a listener has at most one trial for each sentence in the bank,
    across all studies, and no route replaces or removes one. A trial's sentence is one of its
    study's, which are copies of the bank's. A sentence that a study has keeps its text and stays in
-   the bank. Checked at every change: the bank doesn't take a sentence or a recording that it
-   already has. Recognizing one is only tested.
+   the bank. No route gives a second id to a sentence with the same words, in any spelling that the
+   bank or a study lists. Checked at every change: no two sentences have the same recording. Only
+   tested: splitting a sentence into its words.
 2. **Marking.** Proved: no word earns credit more often than it was typed, and a key word is only
    credited for itself or a listed variant. An answer gets as many key words as can be credited in
    order, so a right one gets them all. `key_words_heard` and `key_words` add up the stored answers

@@ -36,10 +36,22 @@ pub SentenceIndexes is store.Indexes<Text, Sentence> {
   }
 }
 
-pub data PoolIndexes { sentence: store.Index<Text> }
+pub data PoolIndexes { sentence: store.Index<Text>, last_word: store.Index<Text> }
 
 pub PoolIndexes is store.Indexes<(Text, Text), Sentence> {
-  fn add_keys(edit self, key: (Text, Text), _sentence: Sentence) { @sentence.add(key.1) }
+  fn add_keys(edit self, key: (Text, Text), sentence: Sentence) {
+    claim every id: Text {
+      @sentence.has(id) == ((old self).sentence.has(id) or id == key.1)
+    }
+
+    claim every spelling: Text {
+      @last_word.has(spelling)
+        == ((old self).last_word.has(spelling) or sentence.may_end_with(spelling))
+    }
+
+    @sentence.add(key.1)
+    for spelling in sentence.last_spellings() { @last_word.add(spelling) }
+  }
 }
 
 pub data EnrollmentIndexes { listener: store.Index<Text> }

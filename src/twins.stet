@@ -27,12 +27,15 @@ fn adds_no_twins(before: State, after: State) -> Bool {
   })
 }
 
-// Whether this sentence is known under some id other than `id`.
+// Whether this sentence is known under some id other than `id`. A study's copy counts, since it may
+// list a spelling that the bank has since dropped.
 pub fn State.has_twin(self, id: Str, sentence: Sentence) -> Bool {
   claim result == @has_alike(id, sentence)
 
   for spelling in sentence.last_spellings() {
-    if @bank_has_twin(spelling, id, sentence) { return true }
+    if @bank_has_twin(spelling, id, sentence) or @a_study_has_twin(spelling, id, sentence) {
+      return true
+    }
   }
 
   false
@@ -50,6 +53,18 @@ fn State.bank_has_twin(self, last_word: Str, id: Str, sentence: Sentence) -> Boo
   ids.any(
     other => other != id and @sentences.read(other, found => found.sounds_like(sentence)) == true
   )
+}
+
+fn State.a_study_has_twin(self, last_word: Str, id: Str, sentence: Sentence) -> Bool {
+  claim result == any key: (Text, Text) {
+    key.1 != id
+      and @pools.row(key) is some(found)
+      and found.may_end_with(last_word)
+      and are_alike(found, sentence)
+  }
+
+  keys = @pools.all_with_key(it => it.last_word, last_word).keys()
+  keys.any(key => key.1 != id and @pools.read(key, found => found.sounds_like(sentence)) == true)
 }
 
 // A change is only checked for the bank's rows that it saves, and this shows that that's enough.
