@@ -79,3 +79,20 @@ test "a sentence that a study has is still recognized after its variants are dro
     expect add_sentence(ada, "The gray cat sat.", ["cat"]).status() == 409
   })
 }
+
+test "punctuation or a space inside a word doesn't make a new sentence" {
+  (first, second) = each(
+    ("She doesn't know", "She doesnt know"),
+    ("She got an e-mail", "She got an email"),
+    ("She left the U.S.", "She left the US"),
+    ("She took the dog's bone", "She took the dogs' bone"),
+    ("She can't go", "She can´t go"),
+    ("She likes ice cream", "She likes icecream"),
+  )
+
+  with_server(() => {
+    ada = admin()
+    expect add_sentence(ada, first, ["she"]).status() == 201
+    expect add_sentence(ada, second, ["she"]).status() == 409
+  })
+}
