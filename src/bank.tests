@@ -96,3 +96,26 @@ test "punctuation or a space inside a word doesn't make a new sentence" {
     expect add_sentence(ada, second, ["she"]).status() == 409
   })
 }
+
+type Stray = Char
+  where it is ' ' | '!'..='/' | ':'..='@' | '['..='`' | '\u{2010}'..='\u{2027}' | '´' | 'ʼ'
+    | '\u{a0}' | '\u{ad}' | '\u{200b}'
+
+// The first word is left whole, since it's the key word.
+fn with_strays(letters: Str, strays: [(u8, Stray)]) -> Text {
+  var chars = letters.char_list()
+  for (at, stray) in strays.first_items(20) { chars.insert(Int(at) % (chars.size + 1), stray) }
+  "She {chars.map(char => "{char}").join("")}"
+}
+
+test "wherever spaces and punctuation go, only different letters make a new sentence" (
+  some_strays: List<(u8, Stray)>,
+  other_strays: List<(u8, Stray)>,
+) {
+  with_server(() => {
+    ada = admin()
+    expect add_sentence(ada, with_strays("soldthe4cafés", some_strays), ["she"]).status() == 201
+    expect add_sentence(ada, with_strays("SOLDthe4CAFÉS", other_strays), ["she"]).status() == 409
+    expect add_sentence(ada, with_strays("soldthe4café", other_strays), ["she"]).status() == 201
+  })
+}
