@@ -9,9 +9,10 @@
   noise grows are out of range too.
 - **What if results fall through half more than once?** The quietest fall gives the threshold, and
   the setting is marked `irregular`.
-- **When are two sentences the same?** When they have the same recording, or the same words apart
-  from case, punctuation and the variants that the bank or any study lists. Any other difference,
-  such as "ice cream" and "icecream", makes a new sentence.
+- **When are two sentences the same?** When they have the same recording, or the same letters apart
+  from case, spaces and punctuation, or the same words apart from the variants that the bank or any
+  study lists. A break between two digits counts. Any other difference makes a new sentence, such as
+  an unlisted "2" for "two", or a variant along with a different hyphen.
 - **Who plays the audio?** The institute does. The service keeps each recording's name, and shows
   the playlist only to researchers.
 

@@ -50,6 +50,20 @@ pub fn Sentence.key_words(self) -> List<Text> {
   @words.filter(word => word.is_key).map(word => word.spelling)
 }
 
+// The words run together, since writers differ on "e-mail", "dogs'" and "ice cream". Only numbers
+// stay apart, so that 1.5 isn't 15.
+pub fn Sentence.letters(self) -> Text {
+  var joined = ""
+  for part in @words.flat_map(word => word.spelling.split('\'').list()) {
+    if is_digit(joined.bytes.last()) and is_digit(part.bytes.first()) { joined.push(' ') }
+    joined.add(part)
+  }
+
+  joined
+}
+
+fn is_digit(byte: u8?) -> Bool { byte is some('0'..='9') }
+
 // Two sentences that sound alike share one of these, so sentences are indexed by them.
 pub fn Sentence.last_spellings(self) -> List<Text> {
   claim every spelling: Text { result.has(spelling) == @may_end_with(spelling) }

@@ -36,3 +36,7 @@ test "sentences sound alike if each pair of words shares a spelling" {
   expect not grey.sounds_like(marked("The grey cat sat", ["cat"], []))
   expect not grey.sounds_like(marked("The cat grey", ["cat"], []))
 }
+
+test "a sentence's letters run together, but its numbers don't" {
+  expect marked("It's 1.5 kg, or 3 1/3 lb.", ["kg"], []).letters() == "its1 5kgor3 1 3lb"
+}

@@ -22,7 +22,11 @@ pub data Trial { study: Text, position: Int, condition: Size }
 pub type Typed = Text where it.size <= 400
 pub data Answer { typed: Typed }
 
-pub data SentenceIndexes { recording: store.Index<Text>, last_word: store.Index<Text> }
+pub data SentenceIndexes {
+  recording: store.Index<Text>,
+  letters: store.Index<Text>,
+  last_word: store.Index<Text>,
+}
 
 pub SentenceIndexes is store.Indexes<Text, Sentence> {
   fn add_keys(edit self, _id: Text, sentence: Sentence) {
@@ -32,6 +36,7 @@ pub SentenceIndexes is store.Indexes<Text, Sentence> {
     }
 
     @recording.add_unique(sentence.recording)
+    @letters.add(sentence.letters())
     for spelling in sentence.last_spellings() { @last_word.add(spelling) }
   }
 }
@@ -165,6 +170,13 @@ pub State is saved_state.Stored {
     // A new table won't compile until it's listed here.
     State { sentences: _, studies: _, pools: _, turns: _, enrollments: _, trials: _, answers: _ } =
       after
+
+    // A request may break this one, and then gets 409 with the message. The rest are proved.
+    tx.guard_rule(
+      "a new sentence doesn't have another's letters",
+      adds_new_letters(before, after),
+      message: "The bank already has that sentence.",
+    )
 
     kept_ids = tx.keeps_rule("a sentence has only one id", adds_no_twins(before, after))
     proved require kept_ids

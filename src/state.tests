@@ -37,10 +37,21 @@ fn close_pilot(edit state: State) {
   state.studies.put("pilot", Study { ..pilot(), is_closed: true })
 }
 
+test "a new sentence doesn't have another's letters" {
+  var before = pilot_state()
+  expect broken_rule(before, "rae", state => state.sentences.insert("again", spoken("c'at")))
+    == "The bank already has that sentence."
+
+  // One that's already in the bank can still be marked afresh.
+  before.sentences.insert("again", spoken("c'at"))
+  revised = Sentence("The cat sat", "cat.wav", ["sat"], Map())
+  expect broken_rule(before, "rae", state => state.sentences.put("cat", revised)) is none
+}
+
 test "a sentence has only one id" {
   rule = "a sentence has only one id"
   var before = pilot_state()
-  again = Sentence("the CAT sat!", "again.wav", ["sat"], Map())
+  again = Sentence("The kat sat", "again.wav", ["sat"], Map.of_pairs([("kat", ["cat"])]))
   expect broken_rule(before, "rae", state => state.sentences.insert("again", again)) == rule
 
   // Only a study's copy of "hen" has this variant.

@@ -21,6 +21,14 @@ pub spec fn State.has_alike(self, id: Str, sentence: Sentence) -> Bool {
     }
 }
 
+// The index isn't unique, and only new rows are checked, since an older bank may have such a pair.
+fn adds_new_letters(before: State, after: State) -> Bool {
+  after.sentences.all_changes(before.sentences, (_, was, now) => match (was, now) {
+    (none, some(added)) => after.sentences.count_by(it => it.letters, added.letters()) == 1
+    else => true
+  })
+}
+
 fn adds_no_twins(before: State, after: State) -> Bool {
   after.sentences.all_changes(before.sentences, (id, _, now) => {
     not (now is some(sentence) and after.has_twin(id, sentence))
