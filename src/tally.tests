@@ -1,3 +1,6 @@
+import tasks
+import server/http
+
 // An answer with one key word, for which the listener typed `typed`.
 fn one_word(key_word: Str, typed: Text?) -> List<Mark> {
   [Mark { key_word, is_heard: typed == key_word, typed }]
@@ -39,4 +42,20 @@ test "easy sentences are listed, easiest first" {
   for _ in 0..10 { counts.add("quiet", 0, one_word("cat", "cat")) }
   counts.add("a", 0, one_word("cat", "cat"))
   expect counts.easy_sentences().map(((sentence, _)) => sentence) == ["d", "b"]
+}
+
+test "the largest study is added up in one request's memory, though no two mistakes are alike" {
+  set_time_limit(120s)
+  confusions = tasks.isolated(limits: tasks.Limits { memory: http.Config {}.memory }, () => {
+    var counts = two_levels()
+    for answer in 0..100_000 {
+      counts.add("a", 0, List.filled_by(30, at => {
+        Mark { key_word: "word{at}", is_heard: false, typed: answer.zero_pad(12) }
+      }))
+    }
+
+    counts.common_confusions()
+  })
+
+  expect confusions.is_empty()
 }
