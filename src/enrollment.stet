@@ -14,7 +14,7 @@ import ./roles
 import ./state { database, Enrollment, State, Trial }
 
 // This keeps a study's results quick to work out.
-const max_trials_per_study = 100_000
+pub const max_trials_per_study = 100_000
 
 pub fn add_routes(edit router: http.Router<Text>) {
   claim before http.Router.adds(_, route, _) { route.entry is :staff }

@@ -1,7 +1,13 @@
 import codec
 import sha256
-import ./design { NoiseLevel }
+import tasks
+import server/http
+import server/private_rows { Private }
+import ./design { max_playlist_size, NoiseLevel }
+import ./enrollment { max_trials_per_study }
 import ./made_up { Plan }
+import ./sentence { KeyWords, max_words, Sentence, SentenceText, Spelling }
+import ./state { Answer, Enrollment, Study, Typed }
 
 // A closed study's results must never change, but they aren't stored. So the files in recorded/
 // have what the first release reported of some made-up studies.
@@ -78,4 +84,40 @@ test "the counts agree with a plain recount, beside another study with the same 
       expect point.total == own.size and point.heard == own.count(mark => mark.is_heard)
     }
   }
+}
+
+// Each answer fills its 400 bytes with 30 wrong words, which grow as they're folded. Every wrong
+// word is typed by `times_typed` listeners.
+fn largest_study(key_words: KeyWords, times_typed: Size) -> State {
+  var state = State {}
+  design = Design(["on"], [50, 60], max_playlist_size / 2)
+  state.studies.insert("study", Study { title: "Largest", design, is_closed: true })
+  sentence = Sentence(SentenceText(key_words.join(" ")), "a.wav", key_words, Map())
+  for at in 0..max_playlist_size { state.pools.insert(("study", "{at}"), sentence) }
+  for number in 0..max_trials_per_study / max_playlist_size {
+    listener = "{number}"
+    state.enrollments.insert(("study", listener), Enrollment { name: listener })
+    for at in 0..max_playlist_size {
+      trial = Trial { study: "study", position: at + 1, condition: at % 2 }
+      state.trials.insert((listener, "{at}"), trial)
+      first = (number / times_typed * max_playlist_size + at) * max_words
+      wrong = List.filled_by(max_words, n => "{(first + n).hex(6)}\u{fb2c}\u{fb2c}")
+      answer = Answer { typed: Typed(wrong.join(" ")) }
+      state.answers.insert(("study", listener, "{at}"), Private("study", answer))
+    }
+  }
+
+  state
+}
+
+test "the largest study is reported in one request's memory, however its mistakes fall" {
+  set_time_limit(5m)
+  (different_key_words, times_typed) = each((1, 1), (max_words, 2))
+  key_words = List.filled_by(max_words, at => Spelling("word{at % different_key_words}"))
+  state = largest_study(KeyWords(key_words), times_typed)
+  limits = tasks.Limits { memory: http.Config {}.memory }
+  reported = tasks.isolated(limits, () => results(state, "study"))
+  expect reported.answers == max_trials_per_study
+  expect reported.confusions.size == if times_typed == 1 { 0 } else { 100 }
+  expect reported.confusions.all(confusion => confusion.count == times_typed)
 }
