@@ -57,7 +57,7 @@ error has an `error` code and a `message`. To retry a write safely, send an `Ide
 
 A sentence may have 30 words in 300 bytes, with 10 variants of each word, and an answer 60 words in
 400 bytes. A study may have 20 settings, 25 levels, 2,000 sentences, 500 trials in a playlist and
-100,000 in all. The largest takes about 6 seconds to report.
+100,000 in all. The largest takes up to about 8 seconds and 330 MB to report.
 
 ## Reading the results
 

@@ -1,11 +1,11 @@
 import codec
 import sha256
 import tasks
-import server/http
 import server/private_rows { Private }
 import ./design { max_playlist_size, NoiseLevel }
 import ./enrollment { max_trials_per_study }
 import ./made_up { Plan }
+import ./results as routes
 import ./sentence { KeyWords, max_words, Sentence, SentenceText, Spelling }
 import ./state { Answer, Enrollment, Study, Typed }
 
@@ -86,9 +86,10 @@ test "the counts agree with a plain recount, beside another study with the same 
   }
 }
 
-// Each answer fills its 400 bytes with 30 wrong words, which grow as they're folded. Every wrong
-// word is typed by `times_typed` listeners.
-fn largest_study(key_words: KeyWords, times_typed: Size) -> State {
+// Each sentence has 30 key words, and each answer has 30 wrong ones, which are numbered through the
+// whole study.
+fn largest_study(different_key_words: Size, wrong_word: fn(Int) -> Text) -> State {
+  key_words = KeyWords(List.filled_by(max_words, at => Spelling("word{at % different_key_words}")))
   var state = State {}
   design = Design(["on"], [50, 60], max_playlist_size / 2)
   state.studies.insert("study", Study { title: "Largest", design, is_closed: true })
@@ -100,8 +101,8 @@ fn largest_study(key_words: KeyWords, times_typed: Size) -> State {
     for at in 0..max_playlist_size {
       trial = Trial { study: "study", position: at + 1, condition: at % 2 }
       state.trials.insert((listener, "{at}"), trial)
-      first = (number / times_typed * max_playlist_size + at) * max_words
-      wrong = List.filled_by(max_words, n => "{(first + n).hex(6)}\u{fb2c}\u{fb2c}")
+      first = (number * max_playlist_size + at) * max_words
+      wrong = List.filled_by(max_words, n => wrong_word(first + n))
       answer = Answer { typed: Typed(wrong.join(" ")) }
       state.answers.insert(("study", listener, "{at}"), Private("study", answer))
     }
@@ -110,14 +111,29 @@ fn largest_study(key_words: KeyWords, times_typed: Size) -> State {
   state
 }
 
-test "the largest study is reported in one request's memory, however its mistakes fall" {
-  set_time_limit(5m)
-  (different_key_words, times_typed) = each((1, 1), (max_words, 2))
-  key_words = List.filled_by(max_words, at => Spelling("word{at % different_key_words}"))
-  state = largest_study(KeyWords(key_words), times_typed)
-  limits = tasks.Limits { memory: http.Config {}.memory }
-  reported = tasks.isolated(limits, () => results(state, "study"))
+fn confusions_within_memory(state: State) -> List<Confusion> {
+  reported =
+    tasks.isolated(tasks.Limits { memory: routes.max_memory }, () => results(state, "study"))
   expect reported.answers == max_trials_per_study
-  expect reported.confusions.size == if times_typed == 1 { 0 } else { 100 }
-  expect reported.confusions.all(confusion => confusion.count == times_typed)
+  reported.confusions
+}
+
+test "the largest study is reported in a request's memory when its mistakes all differ" {
+  set_time_limit(5m)
+  expect confusions_within_memory(largest_study(1, number => number.zero_pad(12))).is_empty()
+}
+
+test "the largest study is reported in a request's memory when every mistake is a confusion" {
+  set_time_limit(5m)
+  half = max_trials_per_study * max_words / 2
+  common =
+    confusions_within_memory(largest_study(max_words, number => (number % half).zero_pad(12)))
+  expect common.size == 100 and common.all(confusion => confusion.count == 2)
+}
+
+test "the largest study is reported in a request's memory when folding doubles its words' size" {
+  set_time_limit(5m)
+  letters = "\u{958}\u{959}\u{95a}\u{95b}\u{95c}\u{95d}\u{95e}".char_list()
+  state = largest_study(1, number => "{letters[number % 7]}".repeat(4))
+  expect confusions_within_memory(state).size == 7
 }

@@ -5,11 +5,14 @@ import server/verbs { Verbs }
 import ./report { Answers, Results }
 import ./state { database }
 
+// The largest study can need more than a request usually gets. report.tests tries the worst cases.
+pub const max_memory = 512 << 20
+
 pub fn add_routes(edit router: http.Router<Text>) {
   claim before http.Router.adds(_, route, _) { route.entry is :staff }
 
   router.read("GET /studies/:id/listeners/:name/answers", show_answers)
-  router.with(http.Options { cpu: 60s, time_limit: 120s }, group => {
+  router.with(http.Options { cpu: 60s, memory: max_memory, time_limit: 120s }, group => {
     group.read("GET /studies/:id/results", show_results)
   })
 }

@@ -23,7 +23,10 @@ pub type Tally {
   pub readonly design: Design,
   by_condition: List<Score>,
   by_sentence: Map<Text, Map<Size, Score>> = Map(),  // and then by condition
-  mistakes: Map<(Text, Text), Int> = Map(),          // by key word and typed word
+
+  // The words that were typed in place of each key word, with a space after each. A study may have
+  // three million different ones, and an entry for each wouldn't fit in a request's memory.
+  mistakes: Map<Text, Text> = Map(),
 }
 
 pub fn Tally.new(design: Design) -> Tally {
@@ -50,7 +53,7 @@ pub fn Tally.add(edit self, sentence_id: Str, condition: Size, marks: [Mark]) {
   @by_sentence.get_or_insert(sentence_id, Map()).get_or_insert(condition, Score {}).add(marks)
   for mark in marks {
     if not mark.is_heard and mark.typed is some(typed) {
-      @mistakes.increment((mark.key_word, typed))
+      @mistakes.get_or_insert(mark.key_word, "").add("{typed} ")
     }
   }
 }
@@ -59,14 +62,25 @@ pub fn Tally.answers(self) -> Int { @by_condition.sum(score => score.sample.answ
 
 pub data Confusion is Json { key_word: Text, typed: Text, count: Int }
 
+fn Confusion.comes_before(self, other: Confusion) -> Bool {
+  (-@count, @key_word[..], @typed[..]) < (-other.count, other.key_word[..], other.typed[..])
+}
+
 pub fn Tally.common_confusions(self) -> List<Confusion> {
   var common = List<Confusion>()
-  for (key_word, typed), count in @mistakes {
-    if count >= min_confusion_count { common.push(Confusion { key_word, typed, count }) }
+  for key_word, mistakes in @mistakes {
+    var typed = mistakes.words().list(), at = 0
+    typed.sort()
+    while typed.get(at) is some(word) {
+      count = typed[at..].find_where(later => later != word) else typed.size - at
+      at += count
+      if count < min_confusion_count { continue }
+      confusion = Confusion { key_word, typed: word, count }
+      common.insert(common.partition_point(each => each.comes_before(confusion)), confusion)
+      common.truncate(max_confusions)
+    }
   }
 
-  common.sort_by(confusion => (-confusion.count, confusion.key_word[..], confusion.typed[..]))
-  common.truncate(max_confusions)
   common
 }
 
