@@ -155,9 +155,7 @@ pub fn State.playlist(self, study_id: Str, listener_id: Str) -> List<(Text, Tria
 }
 
 pub fn State.is_in_a_study(self, sentence_id: Str) -> Bool {
-  claim every study_id: Text {
-    if @pools.row((study_id, sentence_id)) is not none { result }
-  }
+  claim result == any study_id: Text { @pools.row((study_id, sentence_id)) is not none }
 
   @pools.count_by(it => it.sentence, sentence_id) > 0
 }
