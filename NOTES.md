@@ -13,6 +13,19 @@
   from case, spaces and punctuation, or the same words apart from the variants that the bank or any
   study lists. A break between two digits counts. Any other difference makes a new sentence, such as
   an unlisted "2" for "two", or a variant along with a different hyphen.
+- **What if two sentences turn out to be the same once studies have both?** Here there's no way to
+  say so. The variant that would link them is refused, and a listener can still be dealt both. The
+  alternative is to merge them, so that hearing one rules out the other.
+- **Should extra words cost anything?** Here they don't, up to 60. Where sentences come from a small
+  set of words, a listener who types them all in order gets full marks. The alternative is a limit
+  near the sentence's length, applied at marking.
+- **Which characters are apostrophes?** Here ' ‘ ’ and ʼ are, and ´ and ` aren't, so "don´t" gets no
+  credit for "don't". Nor do full-width letters. Taking them would change closed studies' results,
+  unless those were stored first.
+- **How far is the admin trusted?** Here they can set a listener's password, and then give the answers
+  that are still missing. Nobody can change their own password, and nobody can reset or dismiss an
+  admin, so a leaked admin password works for good. The alternatives are a route for changing one's
+  own password, and a way for the operator to replace an admin.
 - **Who plays the audio?** The institute does. The service keeps each recording's name, and shows
   the playlist only to researchers.
 
@@ -28,10 +41,11 @@
 
 ## Other rules
 - A sentence counts as given once it's dealt, even if it's never played or answered.
+- A variant that a study has keeps that spelling of the sentence out of the bank, even after the
+  variant is dropped.
 - All researchers share the bank and the studies, and any of them may close a study.
 - A researcher can't be enrolled, and a listener who's appointed can no longer answer. A dismissed
   researcher is shut out, and doesn't become a listener again.
-- The admin can set another member's password, and so could answer in a listener's name.
 - Listeners see a study's title, so it shouldn't give away what's compared.
 - Positions may be answered in any order.
 - A key word that its sentence has twice counts twice, and has to be typed twice.

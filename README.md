@@ -94,16 +94,17 @@ sign-in on trust, and don't rule out a request that ends in a 500.
    a threshold exactly when more than half was heard at one level and less at a louder one. That
    lies between the two levels of the quietest fall, at the nearest tenth of a decibel to where the
    line crosses half, or midway along any levels at exactly half. `reason` and `irregular` are right.
-4. **Sealed answers.** Proved: an answer can only be given by its own listener while the study is
-   open, is never changed, and can't be read before closing. A listener's first answer to an open
-   trial is taken as it was typed, once it has passed the limits on its size. Tested: no reply
-   depends on what was typed until the study closes. It's in the data folder unencrypted, though.
-5. **No feedback.** Proved: a listener can only call the three `/playlists` routes, those for signing
-   in and out, and `/healthz`. What src/progress.stet replies or refuses for those three depends only
-   on who's enrolled, a study's title, whether it has closed, a playlist's size and which positions
-   are answered. So it doesn't depend on any sentence, setting, noise level or answer's text. Only
-   tested: that the handlers send just that, and that the other routes give nothing away. Nothing
-   checks how long a reply takes.
+4. **Sealed answers.** Proved: an answer can only be given from its own listener's account while the
+   study is open, is never changed, and can't be read before closing. src/progress.stet saves a
+   listener's first answer to an open trial just as it's given. Only tested: that the handler gives
+   it what was typed, and that no reply depends on that until the study closes. It's in the data
+   folder unencrypted, though.
+5. **No feedback.** Proved: every route is for staff, apart from the three `/playlists` routes, those
+   for signing in and out, and `/healthz`. What src/progress.stet replies or refuses for those three
+   depends only on who's enrolled, a study's title, whether it has closed, a playlist's size and
+   which positions are answered. So it doesn't depend on any sentence, setting, noise level or
+   answer's text. Only tested: that a listener isn't staff, that the handlers send just that, and
+   that the other routes give nothing away. Nothing checks how long a reply takes.
 6. **Balance.** Proved: every enrollment is saved with `repeats` trials for each setting at each
    level, and no others, and no route adds one later. The dealer only refuses when it has too few
    sentences. Only tested: choosing, rotating and ordering the sentences, and that the playlist
@@ -120,4 +121,4 @@ only tested.
 
 Also only tested: that it takes a researcher to use the staff's routes and the admin to manage
 accounts, confusions, easy sentences, the counts of listeners, trials and answers, simultaneous
-requests, recovery from crashes and the largest study.
+requests, recovery from crashes, and the largest study's time and memory.
