@@ -1,33 +1,7 @@
 # Notes
 
 ## Open questions about the spec
-- **Who is a listener?** Here it's an account. Anyone may sign up, but only a researcher enrolls
-  someone in a study, and so vouches that the volunteer has no other account. An account can't be
-  deleted, since that would forget which sentences it was given.
-- **Does touching half count as crossing it?** Here it doesn't. A threshold needs a level where more
-  than half was heard, and a louder one where less was. Results that only rise through half as the
-  noise grows are out of range too.
-- **What if results fall through half more than once?** The quietest fall gives the threshold, and
-  the setting is marked `irregular`.
-- **When are two sentences the same?** When they have the same recording, or the same letters apart
-  from case, spaces and punctuation, or the same words apart from the variants that the bank or any
-  study lists. A break between two digits counts. Any other difference makes a new sentence, such as
-  an unlisted "2" for "two", or a variant along with a different hyphen.
-- **What if two sentences turn out to be the same once studies have both?** Here there's no way to
-  say so. The variant that would link them is refused, and a listener can still be dealt both. The
-  alternative is to merge them, so that hearing one rules out the other.
-- **Should extra words cost anything?** Here they don't, up to 60. Where sentences come from a small
-  set of words, a listener who types them all in order gets full marks. The alternative is a limit
-  near the sentence's length, applied at marking.
-- **Which characters are apostrophes?** Here ' ‘ ’ and ʼ are, and ´ and ` aren't, so "don´t" gets no
-  credit for "don't". Nor do full-width letters. Taking them would change closed studies' results,
-  unless those were stored first.
-- **How far is the admin trusted?** Here they can set a listener's password, and then give the answers
-  that are still missing. Nobody can change their own password, and nobody can reset or dismiss an
-  admin, so a leaked admin password works for good. The alternatives are a route for changing one's
-  own password, and a way for the operator to replace an admin.
-- **Who plays the audio?** The institute does. The service keeps each recording's name, and shows
-  the playlist only to researchers.
+None.
 
 ## Rules that must always hold
 1. No listener ever gets the same sentence twice, even in a later study.
@@ -37,9 +11,27 @@
 4. Answers are sealed: nobody can change one, and nobody can read one until its study has closed.
 5. Listeners get no feedback: they never see a sentence, a score or which setting they heard.
 6. A playlist is balanced: it has every setting at every noise level equally often.
-7. A closed study stays closed, and its results never change.
+7. A closed study stays closed, and reads the same on every later release.
+8. Which of the six apostrophes a listener types (' ‘ ’ ʼ ´ `) makes no difference to a newly added
+   sentence's score.
+9. Even after a restart, a replaced password and its tokens don't work, and a dismissed admin stays
+   out unless they're appointed again.
 
 ## Other rules
+- A listener is an account. Anyone may sign up, but only a researcher enrolls someone in a study, and
+  so vouches that the volunteer has no other account. An account can't be deleted, since that would
+  forget which sentences it was given.
+- The admin is trusted with listeners' accounts.
+- An admin can dismiss, reset or appoint an earlier admin, but not themselves or a newer one. Those
+  who were added before admins had ranks are equals. Starting the server dismisses nobody, and
+  readmits nobody.
+- The institute plays the audio. The service keeps each recording's name, and shows the playlist only
+  to researchers.
+- Two sentences are the same when they have the same recording, or the same letters apart from case,
+  spaces and punctuation, or the same words apart from the variants that the bank or any study lists.
+  A break between two digits counts. Any other difference makes a new sentence, such as an unlisted
+  "2" for "two", or a variant along with a different hyphen.
+- Two sentences that studies already have can't be linked. The variant that would do it is refused.
 - A sentence counts as given once it's dealt, even if it's never played or answered.
 - A variant that a study has keeps that spelling of the sentence out of the bank, even after the
   variant is dropped.
@@ -51,8 +43,17 @@
 - A key word that its sentence has twice counts twice, and has to be typed twice.
 - Hyphens and other punctuation split words. Accents count, and so does an apostrophe inside a word.
   A variant is a single word, and only applies to its own sentence.
+- The six apostrophes count alike in answers, sentences, key words and variants, in every study that
+  hadn't closed before ´ and ` were among them. A sentence that was stored before then still earns
+  all its key words when it's typed as it's written.
+- Full-width letters are different letters.
+- Extra words cost nothing, up to an answer's 60.
 - Among alignments that credit equally many key words, the one with the most other words right wins.
   A wrong word is then paired with the spoken word whose beginning and end it shares most of.
+- Touching half isn't crossing it. A threshold needs a level where more than half was heard, and a
+  louder one where less was. Results that only rise through half as the noise grows are out of range.
+- If results fall through half more than once, the quietest fall gives the threshold, and the setting
+  is marked `irregular`.
 - A level that's at exactly half, between one above and one below, is the threshold. If there are
   several in a row, it's midway between the first and the last.
 - A threshold is rounded to the nearest tenth of a decibel, and a tie goes to the louder.
