@@ -1,0 +1,2 @@
+
+296034433 15634 33 3 4525

@@ -1,0 +1,47 @@
+// Runs the server on a data folder that an earlier release wrote in a scene. That release didn't
+// take ´ and ` as apostrophes, and gave every admin the same role.
+//
+// - Ada and Abe are admins, and Rae is a researcher.
+// - Ann and Bob are in the study "Closed", and Cat and Dee in the study "Open". Each typed "they
+//   don´t like tom´s dog" for "They don't like Tom's dog.", and "Sam´s grey hat won´t fit." just as
+//   it's written. That one's key words are Sam, grey and won, and grey may be spelled gray.
+// - The bank also has "Pat´s kite won´t fly.", with the key words Pat, kite and fly.
+import server/scenarios { TestClient, power_loss, start }
+import ./main
+import ./scenes { admin }
+
+with scenarios
+
+const old_data = embed "recorded/old_data/"
+
+// What that release sent as the closed study's results, and as Ann's and Bob's marked answers.
+const old_replies: [u8] = embed "recorded/old_replies.jsonl"
+
+fn with_old_data(scene: fn()) {
+  scenarios.run(main.main, autostart: false, () => {
+    for (name, bytes) in old_data { scenarios.write_file("data/{name}", bytes) }
+    start(["ADMIN_NAME=ada", "ADMIN_PASSWORD=ada password"])
+    scene()
+  })
+}
+
+fn closed_study(researcher: TestClient) -> Text { researcher.get("/studies").text_at("items.0.id") }
+
+fn expect_old_replies(researcher: TestClient) {
+  study = closed_study(researcher)
+  for at, part in ["results", "listeners/ann/answers", "listeners/bob/answers"] {
+    expect researcher.get("/studies/{study}/{part}").body == old_replies.utf8_lossy().lines()[at]
+  }
+}
+
+test "a study that an earlier release closed reads the same, even if it's closed again" {
+  with_old_data(() => {
+    ada = admin()
+    expect_old_replies(ada)
+    expect ada.post("/studies/{closed_study(ada)}/close", "").status() == 200
+    expect_old_replies(ada)
+    power_loss()
+    start([])
+    expect_old_replies(ada)
+  })
+}
