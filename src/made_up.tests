@@ -136,3 +136,22 @@ pub fn small(seed: u64) -> Plan {
     listener_count: rng.between(1, if seed % 10 == 0 { 80 } else { 16 }),
   }
 }
+
+// Has the character inside a word, between digits, at a word's ends and by itself.
+pub fn uses_of(char: Char) -> Text { "a{char}b 1{char}2 {char}d{char} {char}" }
+
+// Its one listener types each of these characters, and every word that they type is reported.
+pub fn study_of_characters(chars: [Char]) -> State {
+  var state = State {}
+  design = Design(["on"], [50, 60], 1)
+  state.studies.insert("study", Study { title: "Characters", design, is_closed: true })
+  state.enrollments.insert(("study", "0"), Enrollment { name: "0" })
+  sentence = Sentence("z ".repeat(7), "z.wav", ["z"], Map())
+  for at, char in chars {
+    state.pools.insert(("study", "{at}"), sentence)
+    state.trials.insert(("0", "{at}"), Trial { study: "study", position: at + 1, condition: 0 })
+    state.answers.insert(("study", "0", "{at}"), Private("study", Answer { typed: uses_of(char) }))
+  }
+
+  state
+}

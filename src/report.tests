@@ -16,6 +16,7 @@ import ./state { Answer, Enrollment, Study, Typed }
 // closed. Don't record them again. Keep the old marking and statistics for those studies.
 const recorded_large: [u8] = embed "recorded/large.json"
 const recorded_digests: [u8] = embed "recorded/digests.txt"
+const recorded_characters: [u8] = embed "recorded/characters.txt"
 
 fn lines_of(recorded: [u8]) -> List<Text> { recorded.utf8_lossy().lines().map(line => Text(line)) }
 
@@ -57,6 +58,32 @@ test "2,000 small studies, which are full of ties, are reported as they first we
   set_time_limit(120s)
   batch = each(1..=40)
   expect digest_of_fifty_small_studies(batch) == lines_of(recorded_digests)[batch]
+}
+
+// Unicode has 17 planes of 65,536 code points.
+fn characters_in(plane: Size) -> List<Char> {
+  List.filled_by(1 << 16, at => u32((plane << 16) + at)).filter_map(code => Char.of(code))
+}
+
+fn digest_of_words(plane: Size) -> Text {
+  digest(json.encode(characters_in(plane).map(char => words.split(made_up.uses_of(char)))))
+}
+
+// This also fails if a new toolchain's Unicode tables would take any character differently.
+test "every character makes the words that it first did" {
+  set_time_limit(120s)
+  plane = each(0..17)
+  expect digest_of_words(plane) == lines_of(recorded_characters)[plane]
+}
+
+// Not only `words.split` could take a character differently. All planes would take too long here.
+fn digest_of_typing_first_plane() -> Text {
+  digest(replies(made_up.study_of_characters(characters_in(0))))
+}
+
+test "answers with every common character are reported as they first were" {
+  set_time_limit(120s)
+  expect digest_of_typing_first_plane() == lines_of(recorded_characters)[17]
 }
 
 // The proof leaves out that the index gives each trial once, so this goes through the whole table.
