@@ -57,6 +57,5 @@ None.
 - A level that's at exactly half, between one above and one below, is the threshold. If there are
   several in a row, it's midway between the first and the last.
 - A threshold is rounded to the nearest tenth of a decibel, and a tie goes to the louder.
-- Results aren't stored, but worked out from the closed study whenever they're asked for. So to keep
-  rule 7, a change to the marking or the statistics has to store earlier studies' results first, or
-  leave those studies on the old ones.
+- Results aren't stored, but worked out whenever they're asked for, by the edition of the marking and
+  the statistics that the study closed under. So to keep rule 7, a change to either is a new edition.

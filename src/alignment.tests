@@ -1,10 +1,11 @@
+import ./editions
 import ./words
 
 // Shows what became of each word. In `sentence`, key words are in capitals, and variants follow a
 // slash.
 fn outcomes(sentence: Str, answer: Str) -> Text {
   spoken = sentence.words().map(part => {
-    spellings = words.split(part)
+    spellings = words.split(part, editions.current)
     Word {
       spelling: spellings[0],
       is_key: part == part.upper_ascii(),
@@ -12,7 +13,7 @@ fn outcomes(sentence: Str, answer: Str) -> Text {
     }
   })
 
-  typed = words.split(answer)
+  typed = words.split(answer, editions.current)
   align(spoken, typed)
     .map(outcome => match outcome {
       :heard(at) => copy typed[at]

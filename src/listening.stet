@@ -4,6 +4,7 @@ import error
 import json { Json }
 import server/http { Request, Response, SignedIn }
 import server/verbs { Verbs }
+import ./editions
 import ./paging { Listing, Wanted }
 import ./progress { Progress }
 import ./state { database, Typed }
@@ -30,7 +31,8 @@ fn show(caller: SignedIn<Text>, request: Request, id: Str) -> Progress {
 data NewAnswer is Json { position: Int, text: Typed }
 
 fn answer(caller: SignedIn<Text>, request: Request, id: Str, new: NewAnswer) -> Response {
-  error.check(words.split(new.text).size <= max_typed_words, "an answer has at most 60 words")
+  word_count = words.split(new.text, editions.current).size
+  error.check(word_count <= max_typed_words, "an answer has at most 60 words")
   database.write(request, caller, (state, tx) => {
     progress.answer(edit state, id, tx.user_id, tx.role, new.position, new.text)
     http.empty(204)

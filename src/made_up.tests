@@ -5,6 +5,7 @@
 import random { Rng }
 import server/private_rows { Private }
 import ./design { Design, NoiseLevel, Setting }
+import ./editions { Edition }
 import ./sentence { Sentence, Spelling, Spellings, Variants }
 import ./state { Answer, Enrollment, State, Study, Trial }
 
@@ -30,7 +31,7 @@ const look_alikes: List<List<Text>> = [
 ]
 
 // The sentence has the first word of a group, or its second. Words often come twice.
-fn make_sentence(number: Size, edit rng: Rng) -> Sentence {
+fn make_sentence(number: Size, edition: Edition, edit rng: Rng) -> Sentence {
   var spoken = List<Text>(), key_words = List<Spelling>()
   for at in 0..if number % 25 == 24 { 30 } else { rng.between(1, 9) } {
     word = if at > 0 and rng.below(3) == 0 {
@@ -48,7 +49,7 @@ fn make_sentence(number: Size, edit rng: Rng) -> Sentence {
     if spoken.has(word) and rng.below(4) > 0 { variants[word] = [variant] }
   }
 
-  Sentence("{spoken.join(" ")}.", "{number}.wav", key_words, variants)
+  Sentence("{spoken.join(" ")}.", "{number}.wav", key_words, variants, edition)
 }
 
 fn pick<T: Copy>(choices: [T], edit rng: Rng) -> T { choices[rng.below(choices.size)] }
@@ -73,15 +74,20 @@ fn transcribe(sentence: Sentence, percent: Int, edit rng: Rng) -> Text {
 
 // Listeners are named "0", "1" and so on, and so are the settings. Sentences' ids begin with the
 // study's.
-pub fn add_closed_study(edit state: State, id: Str, plan: Plan, seed: u64) {
+pub fn add_closed_study(edit state: State, id: Str, plan: Plan, seed: u64, edition: Edition) {
   var rng = random.new(seed)
   settings = List.filled_by(plan.curves.size, at => Setting("{at}"))
   design = Design(settings, copy levels[..plan.curves[0].size], plan.repeats)
-  state.studies.insert(id, Study { title: "Made up", design, is_closed: true })
+  state.studies.insert(id, Study {
+    title: "Made up",
+    design,
+    is_closed: true,
+    closed_under: edition,
+  })
 
   var pool = List<(Text, Sentence, Int)>()
   for number in 0..plan.sentence_count {
-    sentence = make_sentence(number, edit rng)
+    sentence = make_sentence(number, edition, edit rng)
     state.pools.insert((id, "{id}-{number}"), sentence)
     pool.push(("{id}-{number}", sentence, if number % 4 == 0 { rng.between(0, 70) } else { 0 }))
   }
@@ -141,12 +147,18 @@ pub fn small(seed: u64) -> Plan {
 pub fn uses_of(char: Char) -> Text { "a{char}b 1{char}2 {char}d{char} {char}" }
 
 // Its one listener types each of these characters, and every word that they type is reported.
-pub fn study_of_characters(chars: [Char]) -> State {
+pub fn study_of_characters(chars: [Char], edition: Edition) -> State {
   var state = State {}
   design = Design(["on"], [50, 60], 1)
-  state.studies.insert("study", Study { title: "Characters", design, is_closed: true })
+  state.studies.insert("study", Study {
+    title: "Characters",
+    design,
+    is_closed: true,
+    closed_under: edition,
+  })
+
   state.enrollments.insert(("study", "0"), Enrollment { name: "0" })
-  sentence = Sentence("z ".repeat(7), "z.wav", ["z"], Map())
+  sentence = Sentence("z ".repeat(7), "z.wav", ["z"], Map(), edition)
   for at, char in chars {
     state.pools.insert(("study", "{at}"), sentence)
     state.trials.insert(("0", "{at}"), Trial { study: "study", position: at + 1, condition: 0 })

@@ -1,5 +1,6 @@
 // What's reported of a closed study. Nothing that this reads can change after closing, so it works
-// each reply out afresh, and report.tests holds it to what earlier releases reported.
+// each reply out afresh, by the edition that the study closed under. report.tests holds each
+// edition to what it first reported.
 part report_spec
 
 import error
@@ -41,7 +42,7 @@ fn marked_answers(state: State, broken: BrokenSeal, listener_id: Str) -> List<Ma
   claim every answer in result {
     broken.typed(state, listener_id, answer.sentence) == answer.typed
       and state.pools.row((broken.study_id(), answer.sentence)) is some(sentence)
-      and answer.marks == scoring.mark(sentence.words, words.split(answer.typed))
+      and answer.marks == scoring.mark(sentence.words, words.split(answer.typed, broken.edition))
   }
 
   playlist = state.playlist(broken.study_id(), listener_id)
@@ -65,7 +66,7 @@ fn marked_answers(state: State, broken: BrokenSeal, listener_id: Str) -> List<Ma
       sentence: sentence_id,
       said: sentence.text,
       typed,
-      marks: scoring.mark(sentence.words, words.split(typed)),
+      marks: scoring.mark(sentence.words, words.split(typed, broken.edition)),
     })
   }
 

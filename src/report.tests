@@ -3,6 +3,7 @@ import sha256
 import tasks
 import server/private_rows { Private }
 import ./design { max_playlist_size, NoiseLevel }
+import ./editions { Edition }
 import ./enrollment { max_trials_per_study }
 import ./made_up { Plan }
 import ./results as routes
@@ -10,19 +11,31 @@ import ./sentence { KeyWords, max_words, Sentence, SentenceText, Spelling }
 import ./state { Answer, Enrollment, Study, Typed }
 
 // A closed study's results must never change, but they aren't stored. So the files in recorded/
-// have what the first release reported of some made-up studies.
+// have what each edition first reported of some made-up studies.
 //
 // If a change departs from them, it would alter the results of real studies that have already
-// closed. Don't record them again. Keep the old marking and statistics for those studies.
-const recorded_large: [u8] = embed "recorded/large.json"
-const recorded_digests: [u8] = embed "recorded/digests.txt"
-const recorded_characters: [u8] = embed "recorded/characters.txt"
+// closed. Don't record them again. Add an edition, as editions.stet says.
+data Record { large: List<Text>, digests: List<Text>, characters: List<Text> }
+
+const first_large: [u8] = embed "recorded/first/large.json"
+const first_digests: [u8] = embed "recorded/first/digests.txt"
+const first_characters: [u8] = embed "recorded/first/characters.txt"
+
+fn record_of(edition: Edition) -> Record {
+  match edition {
+    :first => Record {
+      large: lines_of(first_large),
+      digests: lines_of(first_digests),
+      characters: lines_of(first_characters),
+    }
+  }
+}
 
 fn lines_of(recorded: [u8]) -> List<Text> { recorded.utf8_lossy().lines().map(line => Text(line)) }
 
-fn only_study(plan: Plan, seed: u64) -> State {
+fn only_study(plan: Plan, seed: u64, edition: Edition) -> State {
   var state = State {}
-  made_up.add_closed_study(edit state, "study", plan, seed)
+  made_up.add_closed_study(edit state, "study", plan, seed, edition)
   state
 }
 
@@ -40,24 +53,25 @@ fn replies(state: State) -> Text {
 
 fn digest(text: Str) -> Text { codec.hex(sha256.sha256(text)[..8]) }
 
-fn digest_of_fifty_small_studies(batch: Size) -> Text {
+fn digest_of_fifty_small_studies(batch: Size, edition: Edition) -> Text {
   seeds = List.filled_by(50, at => u64(50 * batch + at))
-  digest(seeds.map(seed => replies(only_study(made_up.small(seed), seed))).join(""))
+  digest(seeds.map(seed => replies(only_study(made_up.small(seed), seed, edition))).join(""))
 }
 
 test "a large and messy study is reported as it first was" {
   set_time_limit(120s)
-  state = only_study(made_up.large, 0)
-  (reported, recorded) = (results_as_lines(state), lines_of(recorded_large))
+  edition = each(Edition.all)
+  state = only_study(made_up.large, 0, edition)
+  (reported, recorded) = (results_as_lines(state), record_of(edition).large)
   for at, line in recorded { expect reported.get(at) == line }
   expect reported.size == recorded.size
-  expect digest(replies(state)) == lines_of(recorded_digests)[0]
+  expect digest(replies(state)) == record_of(edition).digests[0]
 }
 
 test "2,000 small studies, which are full of ties, are reported as they first were" {
   set_time_limit(120s)
-  batch = each(1..=40)
-  expect digest_of_fifty_small_studies(batch) == lines_of(recorded_digests)[batch]
+  (edition, batch) = (each(Edition.all), each(1..=40))
+  expect digest_of_fifty_small_studies(batch, edition) == record_of(edition).digests[batch]
 }
 
 // Unicode has 17 planes of 65,536 code points.
@@ -65,33 +79,35 @@ fn characters_in(plane: Size) -> List<Char> {
   List.filled_by(1 << 16, at => u32((plane << 16) + at)).filter_map(code => Char.of(code))
 }
 
-fn digest_of_words(plane: Size) -> Text {
-  digest(json.encode(characters_in(plane).map(char => words.split(made_up.uses_of(char)))))
+fn digest_of_words(plane: Size, edition: Edition) -> Text {
+  digest(json.encode(characters_in(plane).map(char => words.split(made_up.uses_of(char), edition))))
 }
 
 // This also fails if a new toolchain's Unicode tables would take any character differently.
 test "every character makes the words that it first did" {
   set_time_limit(120s)
-  plane = each(0..17)
-  expect digest_of_words(plane) == lines_of(recorded_characters)[plane]
+  (edition, plane) = (each(Edition.all), each(0..17))
+  expect digest_of_words(plane, edition) == record_of(edition).characters[plane]
 }
 
 // Not only `words.split` could take a character differently. All planes would take too long here.
-fn digest_of_typing_first_plane() -> Text {
-  digest(replies(made_up.study_of_characters(characters_in(0))))
+fn digest_of_typing_first_plane(edition: Edition) -> Text {
+  digest(replies(made_up.study_of_characters(characters_in(0), edition)))
 }
 
 test "answers with every common character are reported as they first were" {
   set_time_limit(120s)
-  expect digest_of_typing_first_plane() == lines_of(recorded_characters)[17]
+  edition = each(Edition.all)
+  expect digest_of_typing_first_plane(edition) == record_of(edition).characters[17]
 }
 
 // The proof leaves out that the index gives each trial once, so this goes through the whole table.
 test "the counts agree with a plain recount, beside another study with the same listeners" (
   seed: u64,
+  edition: Edition,
 ) {
-  var state = only_study(made_up.small(seed), seed)
-  made_up.add_closed_study(edit state, "study2", made_up.small(~seed), ~seed)
+  var state = only_study(made_up.small(seed), seed, edition)
+  made_up.add_closed_study(edit state, "study2", made_up.small(~seed), ~seed, edition)
   (design, broken) = (state.study("study").design, seal.break_seal(state, "study"))
   trials = state.trials.all().to_list().filter(((_, trial)) => trial.study == "study")
   var marks = Map<(Text, NoiseLevel), List<Mark>>()
@@ -99,7 +115,7 @@ test "the counts agree with a plain recount, beside another study with the same 
     typed = broken.typed(state, listener, sentence) else continue
     played = (design.setting_in(trial.condition), design.noise_level_in(trial.condition))
     marks.get_or_insert(played, [])
-      .append(scoring.mark(state.sentence_in("study", sentence).words, words.split(typed)))
+      .append(scoring.mark(state.sentence_in("study", sentence).words, words.split(typed, edition)))
   }
 
   reported = results(state, "study")
@@ -119,7 +135,13 @@ fn largest_study(different_key_words: Size, wrong_word: fn(Int) -> Text) -> Stat
   key_words = KeyWords(List.filled_by(max_words, at => Spelling("word{at % different_key_words}")))
   var state = State {}
   design = Design(["on"], [50, 60], max_playlist_size / 2)
-  state.studies.insert("study", Study { title: "Largest", design, is_closed: true })
+  state.studies.insert("study", Study {
+    title: "Largest",
+    design,
+    is_closed: true,
+    closed_under: editions.current,
+  })
+
   sentence = Sentence(SentenceText(key_words.join(" ")), "a.wav", key_words, Map())
   for at in 0..max_playlist_size { state.pools.insert(("study", "{at}"), sentence) }
   for number in 0..max_trials_per_study / max_playlist_size {

@@ -46,7 +46,7 @@ spec fn heard_at(
   if trial.condition != condition { return 0 }
   typed = broken.typed(state, listener_id, sentence_id) else return 0
   sentence = state.pools.row((broken.study_id(), sentence_id)) else return 0
-  alignment.most_key_words(sentence.words, words.split(typed))
+  alignment.most_key_words(sentence.words, words.split(typed, broken.edition))
 }
 
 spec fn total_at(

@@ -1,20 +1,24 @@
 // The only way to read an answer. A claim in main.stet keeps other code from making a Reader.
 import error
 import server/private_rows { Reader }
+import ./editions { Edition }
 import ./state { State, Typed }
 
-pub check BrokenSeal { reader: Reader }
+// `edition` is the one that the answers have to be marked by.
+pub check BrokenSeal { reader: Reader, pub readonly edition: Edition }
 
 // Fails unless the study has closed.
 pub fn break_seal(state: State, study_id: Str) -> BrokenSeal {
   claim succeeds == (state.studies.row(study_id) is some(study) and study.is_closed)
   claim if succeeds { result.reader.owner == study_id }
+  claim if succeeds { state.studies.row(study_id)?.closed_under == result.edition }
 
-  if not state.study(study_id).is_closed {
+  closed = state.study(study_id)
+  if not closed.is_closed {
     fail error.conflict("answers are sealed until the study closes", code: "study_open")
   }
 
-  BrokenSeal { reader: private_rows.read_as(study_id) }
+  BrokenSeal { reader: private_rows.read_as(study_id), edition: closed.closed_under }
 }
 
 pub fn BrokenSeal.study_id(self) -> Str { @reader.owner }

@@ -1,5 +1,6 @@
 // A recorded sentence, and how it's marked: which words are key, and how else each may be spelled.
 import error
+import ./editions { Edition }
 import ./words
 
 pub const max_words = 30
@@ -27,17 +28,18 @@ pub fn Sentence.new(
   recording: Recording,
   key_words: KeyWords,
   variants: Variants,
+  edition: Edition = editions.current,
 ) -> Sentence {
-  spoken = words.split(text)
+  spoken = words.split(text, edition)
   if spoken.size > max_words { fail invalid("text", "has too many words") }
 
-  keys = key_words.map(listed => spoken_word(spoken, listed, "key_words"))
+  keys = key_words.map(listed => spoken_word(spoken, listed, "key_words", edition))
   var marked = spoken.map(spelling => Word { spelling, is_key: keys.has(spelling) })
   var varied = Set<Text>()
   for listed, others in variants {
-    spelling = spoken_word(spoken, listed, "variants")
+    spelling = spoken_word(spoken, listed, "variants", edition)
     if not varied.add(spelling) { fail invalid("variants", "lists a word twice") }
-    accepted = others.map(other => one_word(other, "variants"))
+    accepted = others.map(other => one_word(other, "variants", edition))
     for edit word in marked {
       if word.spelling == spelling { word.variants = accepted }
     }
@@ -105,14 +107,14 @@ spec fn is_spelling_of(word: Word, spelling: Str) -> Bool {
   spelling == word.spelling or word.variants.has(spelling)
 }
 
-fn spoken_word(spoken: [Text], listed: Str, field: Str) -> Text {
-  word = one_word(listed, field)
+fn spoken_word(spoken: [Text], listed: Str, field: Str, edition: Edition) -> Text {
+  word = one_word(listed, field, edition)
   if not spoken.has(word) { fail invalid(field, "names a word that isn't in the text") }
   word
 }
 
-fn one_word(listed: Str, field: Str) -> Text {
-  words.single(listed) else fail invalid(field, "has an entry that isn't a single word")
+fn one_word(listed: Str, field: Str, edition: Edition) -> Text {
+  words.single(listed, edition) else fail invalid(field, "has an entry that isn't a single word")
 }
 
 fn invalid(field: Str, reason: error.Sentence) -> error.Error {

@@ -8,11 +8,20 @@ import server/saved_state { Tx }
 import server/store
 import ./dealing { Turn }
 import ./design { Design }
+import ./editions { Edition }
 import ./roles
 import ./sentence { are_alike, Sentence }
 
 pub type Title = Text where 1 <= it.size <= 200
-pub data Study { title: Title, design: Design, is_closed: Bool = false }
+
+// `closed_under` means nothing while it's open. Studies that closed before there were editions have
+// the default.
+pub data Study {
+  title: Title,
+  design: Design,
+  is_closed: Bool = false,
+  closed_under: Edition = :first,
+}
 
 pub data Enrollment { name: Text }
 
@@ -279,7 +288,10 @@ fn keeps_sentences(before: State, after: State) -> Bool {
 
 fn only_closes(before: State, after: State) -> Bool {
   after.studies.all_changes(before.studies, (_, was, now) => {
-    was is none or (was is some(study) and now == Study { ..study, is_closed: true })
+    study = was else return true
+    now == study
+      or (not study.is_closed
+        and now == Study { ..study, is_closed: true, closed_under: editions.current })
   })
 }
 

@@ -33,9 +33,11 @@ fn broken_rule(before: State, user_id: Str, make_edit: fn(edit State) fails erro
   tx.broken_rule.map(broken => "{broken.text()}")
 }
 
-fn close_pilot(edit state: State) {
-  state.studies.put("pilot", Study { ..pilot(), is_closed: true })
+fn closed_pilot() -> Study {
+  Study { ..pilot(), is_closed: true, closed_under: editions.current }
 }
+
+fn close_pilot(edit state: State) { state.studies.put("pilot", closed_pilot()) }
 
 test "a new sentence doesn't have another's letters" {
   var before = pilot_state()
@@ -86,7 +88,7 @@ test "a sentence keeps its text, and stays while a study has it" {
 test "a study only changes by closing" {
   rule = "a study only changes by closing"
   var before = pilot_state()
-  redesigned = Study { ..pilot(), design: Design(["off"], [50, 60], 1), is_closed: true }
+  redesigned = Study { ..closed_pilot(), design: Design(["off"], [50, 60], 1) }
   expect broken_rule(before, "rae", state => state.studies.put("pilot", redesigned)) == rule
   close_pilot(edit before)
   expect broken_rule(before, "rae", state => state.studies.put("pilot", pilot())) == rule

@@ -5,6 +5,7 @@ import server/http { Created, Reply, Request, Response, Staff }
 import server/verbs { Verbs }
 import ./dealing
 import ./design { Decibels, Design, NoiseLevels, Repeats, Settings }
+import ./editions
 import ./paging { Listing, Wanted }
 import ./state { database, State, Study, Title }
 
@@ -83,8 +84,11 @@ fn create(caller: Staff<Text>, request: Request, new: NewStudy) -> Response {
 // Closing a study that's already closed changes nothing.
 fn close(caller: Staff<Text>, request: Request, id: Str) -> Response {
   database.write(request, caller, (state, _) => {
-    closed = Study { ..state.study(id), is_closed: true }
-    state.studies.put(id, closed)
-    http.json_of(200, view(state, id, closed))
+    study = state.study(id)
+    if not study.is_closed {
+      state.studies.put(id, Study { ..study, is_closed: true, closed_under: editions.current })
+    }
+
+    http.json_of(200, view(state, id, state.study(id)))
   })
 }

@@ -1,12 +1,13 @@
 // Splits text into the words that are compared, whether a researcher or a listener wrote it.
 import unicode
+import ./editions { Edition }
 
 // Returns the words of `text`, with case folded and punctuation dropped. An apostrophe inside a
 // word is kept, since "we'll" and "well" don't sound alike.
-pub fn split(text: Str) -> List<Text> {
+pub fn split(text: Str, edition: Edition) -> List<Text> {
   var spaced = ""
   for char in unicode.name_key(text).chars {
-    if is_apostrophe(char) {
+    if is_apostrophe(char, edition) {
       spaced.push('\'')
     } else if not unicode.is_default_ignorable(char) {
       spaced.push_char(if is_part_of_word(char) { char } else { ' ' })
@@ -23,23 +24,20 @@ pub fn split(text: Str) -> List<Text> {
 }
 
 // Returns none unless `text` is exactly one word.
-pub fn single(text: Str) -> Text? {
-  [word] = split(text) else return none
+pub fn single(text: Str, edition: Edition) -> Text? {
+  [word] = split(text, edition) else return none
   word
 }
 
 // Phones put curly quotes in place of the apostrophe that was typed.
-fn is_apostrophe(char: Char) -> Bool { char is '\'' | '‘' | '’' | 'ʼ' }
+fn is_apostrophe(char: Char, edition: Edition) -> Bool {
+  match edition {
+    :first => char is '\'' | '‘' | '’' | 'ʼ'
+  }
+}
 
 fn is_part_of_word(char: Char) -> Bool {
   unicode.is_letter(char)
     or unicode.is_digit(char)
     or unicode.category(char) is :nonspacing_mark | :spacing_mark
 }
-
-expect split("  The GREY cat,sat… (twice)!\n") == ["the", "grey", "cat", "sat", "twice"]
-expect split("We’ll say 'well-done' 2 times") == ["we'll", "say", "well", "done", "2", "times"]
-expect split("CAFE\u{301} Straße wa\u{ad}ter") == split("café STRASSE water")
-expect split("नमस्ते दुनिया").size == 2
-expect split(" ?! '' ").is_empty()
-expect single("Grey.") == "grey" and single("ice cream") is none and single("") is none

@@ -1,0 +1,10 @@
+// The editions of the marking and the statistics. A study is reported for good by the edition that
+// it closed under.
+//
+// So never change what an edition does. Add a case, make it `current`, and have the code that
+// differs match on it. report.tests then asks for a record of what the new one reports.
+
+pub type Edition = | first
+
+// The edition that studies close under.
+pub const current = Edition.first
