@@ -3,6 +3,7 @@
 import json
 import server/scenarios { Reply, TestClient, anonymous, as_user }
 import ./main
+import ./report { Answers, MarkedAnswer }
 
 pub fn with_server(scene: fn()) {
   scenarios.run(main.main, settings: ["ADMIN_NAME=ada", "ADMIN_PASSWORD=ada password"], scene)
@@ -46,6 +47,31 @@ pub fn add_study(researcher: TestClient, sentences: List<Text>) -> Reply {
   body =
     json.object().put("title", "Pilot").put("settings", settings).put("noise_levels_db", levels)
   researcher.post("/studies", body.put("repeats", 1).put("sentences", sentences).finish())
+}
+
+// Sets up a study of this sentence and one other, in which a new listener gives each of these
+// answers to it. Returns what each is marked as, once the study has closed.
+pub fn try_answers(researcher: TestClient, sentence: Str, answers: [Str]) -> List<MarkedAnswer> {
+  other = add_sentence(researcher, "Beside {sentence}", ["beside"]).text_at("id")
+  design = `"title": "Pilot", "settings": ["on"], "noise_levels_db": [55, 70]`
+  study = researcher.post("/studies", "\{{design}, \"sentences\": [\"{sentence}\", \"{other}\"]}").text_at("id")
+  names = List.filled_by(answers.size, at => "{sentence}-{at}")
+  for at, name in names {
+    listener = sign_up(name)
+    is_first = enroll_in(researcher, study, name).text_at("trials.0.sentence") == sentence
+    expect send_answer(listener, study, if is_first { 1 } else { 2 }, answers[at]).status() == 204
+  }
+
+  expect researcher.post("/studies/{study}/close", "").status() == 200
+  names.map(name => marked_answers(researcher, study, name)[0])
+}
+
+pub fn marked_answers(researcher: TestClient, study: Str, name: Str) -> List<MarkedAnswer> {
+  json.decode<Answers>(researcher.get("/studies/{study}/listeners/{name}/answers").body).answers
+}
+
+pub fn score(answer: MarkedAnswer) -> Text {
+  "{answer.marks.count(mark => mark.is_heard)} of {answer.marks.size}"
 }
 
 pub fn enroll_in(researcher: TestClient, study: Str, name: Str) -> Reply {
