@@ -1,0 +1,49 @@
+import ./editions
+import ./sentence { Sentence, Spelling, Spellings }
+import ./words
+
+const apostrophes: [Char; 6] = ['\'', '‘', '’', 'ʼ', '´', '`']
+
+fn mark_text(sentence: Sentence, typed: Str) -> List<Mark> {
+  mark(sentence.words, words.split(typed, editions.current))
+}
+
+test "a sentence, its key words, its variants and an answer may each have any apostrophe" {
+  (in_text, in_key, in_variant) = (each(apostrophes), each(apostrophes), each(apostrophes))
+  variants: [(Spelling, Spellings)] = [("Tom{in_key}s", ["Thom{in_variant}s"])]
+  sentence = Sentence(
+    "Don{in_text}t pat Tom{in_text}s dog",
+    "a.wav",
+    ["don{in_key}t", "Tom{in_key}s"],
+    Map.of_pairs(variants),
+  )
+
+  for typed in apostrophes {
+    expect mark_text(sentence, "don{typed}t {typed}thom{typed}s{typed}") == [
+      Mark { key_word: "don't", is_heard: true, typed: "don't" },
+      Mark { key_word: "tom's", is_heard: true, typed: "thom's" },
+    ]
+  }
+}
+
+type Piece = text(Text) | letter | space | apostrophe(u8)
+
+fn write_out(pieces: [Piece], apostrophe: fn(u8) -> Char) -> Text {
+  var written = ""
+  for piece in pieces {
+    match piece {
+      :text(text) => written.add(text)
+      :letter => written.add("a")
+      :space => written.add(" ")
+      :apostrophe(choice) => written.push_char(apostrophe(choice))
+    }
+  }
+
+  written
+}
+
+test "wherever an apostrophe is, which one it is makes no difference" (pieces: List<Piece>) {
+  mixed = write_out(pieces, choice => apostrophes[choice % 6])
+  plain = write_out(pieces, _ => '\'')
+  expect words.split(mixed, editions.current) == words.split(plain, editions.current)
+}
