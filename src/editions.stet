@@ -4,7 +4,9 @@
 // So never change what an edition does. Add a case, make it `current`, and have the code that
 // differs match on it. report.tests then asks for a record of what the new one reports.
 
-pub type Edition = | first
+pub type Edition =
+  | first
+  | second  // ´ and ` are apostrophes.
 
 // The edition that studies close under.
-pub const current = Edition.first
+pub const current = Edition.second

@@ -20,14 +20,18 @@ data Record { large: List<Text>, digests: List<Text>, characters: List<Text> }
 const first_large: [u8] = embed "recorded/first/large.json"
 const first_digests: [u8] = embed "recorded/first/digests.txt"
 const first_characters: [u8] = embed "recorded/first/characters.txt"
+const second_characters: [u8] = embed "recorded/second/characters.txt"
 
 fn record_of(edition: Edition) -> Record {
+  first = Record {
+    large: lines_of(first_large),
+    digests: lines_of(first_digests),
+    characters: lines_of(first_characters),
+  }
+
   match edition {
-    :first => Record {
-      large: lines_of(first_large),
-      digests: lines_of(first_digests),
-      characters: lines_of(first_characters),
-    }
+    :first => first
+    :second => Record { ..first, characters: lines_of(second_characters) }
   }
 }
 

@@ -54,7 +54,8 @@ pub fn add_study(researcher: TestClient, sentences: List<Text>) -> Reply {
 pub fn try_answers(researcher: TestClient, sentence: Str, answers: [Str]) -> List<MarkedAnswer> {
   other = add_sentence(researcher, "Beside {sentence}", ["beside"]).text_at("id")
   design = `"title": "Pilot", "settings": ["on"], "noise_levels_db": [55, 70]`
-  study = researcher.post("/studies", "\{{design}, \"sentences\": [\"{sentence}\", \"{other}\"]}").text_at("id")
+  study = researcher.post("/studies", "\{{design}, \"sentences\": [\"{sentence}\", \"{other}\"]}")
+    .text_at("id")
   names = List.filled_by(answers.size, at => "{sentence}-{at}")
   for at, name in names {
     listener = sign_up(name)

@@ -95,6 +95,15 @@ test "a study only changes by closing" {
   expect broken_rule(before, "rae", state => state.studies.remove("pilot")) == rule
 }
 
+test "a study closes under the current edition, and keeps the one that it closed under" {
+  rule = "a study only changes by closing"
+  var before = pilot_state()
+  outdated = Study { ..closed_pilot(), closed_under: :first }
+  expect broken_rule(before, "rae", state => state.studies.put("pilot", outdated)) == rule
+  before.studies.put("pilot", outdated)
+  expect broken_rule(before, "rae", close_pilot) == rule
+}
+
 test "a study's sentences are fixed when it begins" {
   rule = "a study's sentences are fixed when it begins"
   before = pilot_state()

@@ -8,7 +8,8 @@
 // - The bank also has "Pat´s kite won´t fly.", with the key words Pat, kite and fly.
 import server/scenarios { TestClient, power_loss, start }
 import ./main
-import ./scenes { admin }
+import ./report { MarkedAnswer }
+import ./scenes { admin, marked_answers, score }
 
 with scenarios
 
@@ -42,6 +43,24 @@ test "a study that an earlier release closed reads the same, even if it's closed
     expect_old_replies(ada)
     power_loss()
     start([])
+    expect_old_replies(ada)
+  })
+}
+
+fn score_for(answers: [MarkedAnswer], said: Str) -> Text? {
+  answers.first_where(answer => answer.said == said).map(score)
+}
+
+test "a study that was open at the upgrade takes ´ as an apostrophe" {
+  with_old_data(() => {
+    ada = admin()
+    study = ada.get("/studies").text_at("items.1.id")
+    expect ada.post("/studies/{study}/close", "").status() == 200
+    for name in ["cat", "dee"] {
+      answers = marked_answers(ada, study, name)
+      expect score_for(answers, "They don't like Tom's dog.") == "4 of 4"
+    }
+
     expect_old_replies(ada)
   })
 }

@@ -29,10 +29,12 @@ pub fn single(text: Str, edition: Edition) -> Text? {
   word
 }
 
-// Phones put curly quotes in place of the apostrophe that was typed.
+// Phones put curly quotes in place of the apostrophe that was typed, and many European keyboards
+// invite an accent.
 fn is_apostrophe(char: Char, edition: Edition) -> Bool {
   match edition {
     :first => char is '\'' | '‘' | '’' | 'ʼ'
+    :second => char is '\'' | '‘' | '’' | 'ʼ' | '´' | '`'
   }
 }
 

@@ -13,3 +13,6 @@ test "a single word is neither two nor none" {
   expect single("Grey.", edition) == "grey"
   expect single("ice cream", edition) is none and single("", edition) is none
 }
+
+expect split("don´t `go´", :first) == ["don", "t", "go"]
+expect split("don´t `go´", :second) == ["don't", "go"]
