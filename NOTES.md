@@ -44,8 +44,10 @@ None.
 - Hyphens and other punctuation split words. Accents count, and so does an apostrophe inside a word.
   A variant is a single word, and only applies to its own sentence.
 - The six apostrophes count alike in answers, sentences, key words and variants, in every study that
-  hadn't closed before ´ and ` were among them. A sentence that was stored before then still earns
-  all its key words when it's typed as it's written.
+  hadn't closed before ´ and ` were among them.
+- A sentence that was stored before then has a word such as "Pat´s" in pieces, and now they're read
+  as one word. That's a key word if any piece was, and only one, because of rule 2. A key piece, such
+  as "Pat", still earns it too, and the bank lists that as a variant until it's marked afresh.
 - Full-width letters are different letters.
 - Extra words cost nothing, up to an answer's 60.
 - Among alignments that credit equally many key words, the one with the most other words right wins.

@@ -3,6 +3,7 @@ import error
 import json { Json }
 import server/http { Created, Reply, Request, Response, Staff }
 import server/verbs { Verbs }
+import ./editions
 import ./paging { Listing, Wanted }
 import ./sentence { KeyWords, Recording, Sentence, SentenceText, Variants }
 import ./state { database, State }
@@ -24,7 +25,8 @@ data SentenceView is Json {
   variants: Map<Text, List<Text>>,
 }
 
-fn view(id: Str, sentence: Sentence) -> SentenceView {
+fn view(id: Str, take stored: Sentence) -> SentenceView {
+  sentence = stored.marked_by(editions.current)
   var variants = Map<Text, List<Text>>()
   for word in sentence.words {
     if not word.variants.is_empty() { variants[word.spelling] = word.variants }

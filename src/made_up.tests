@@ -8,6 +8,7 @@ import ./design { Design, NoiseLevel, Setting }
 import ./editions { Edition }
 import ./sentence { Sentence, Spelling, Spellings, Variants }
 import ./state { Answer, Enrollment, State, Study, Trial }
+import ./words
 
 // `curves` has a row for each setting, with the percentage of words that it lets through at each
 // level. Nobody answers where that's `unplayed`.
@@ -146,24 +147,78 @@ pub fn small(seed: u64) -> Plan {
 // Has the character inside a word, between digits, at a word's ends and by itself.
 pub fn uses_of(char: Char) -> Text { "a{char}b 1{char}2 {char}d{char} {char}" }
 
-// Its one listener types each of these characters, and every word that they type is reported.
-pub fn study_of_characters(chars: [Char], edition: Edition) -> State {
+// Its one listener gives each of these answers to its sentence.
+fn study_of_answers(answers: [(Sentence, Text)], edition: Edition) -> State {
   var state = State {}
   design = Design(["on"], [50, 60], 1)
   state.studies.insert("study", Study {
-    title: "Characters",
+    title: "Made up",
     design,
     is_closed: true,
     closed_under: edition,
   })
 
   state.enrollments.insert(("study", "0"), Enrollment { name: "0" })
-  sentence = Sentence("z ".repeat(7), "z.wav", ["z"], Map(), edition)
-  for at, char in chars {
+  for at, (sentence, typed) in answers {
     state.pools.insert(("study", "{at}"), sentence)
     state.trials.insert(("0", "{at}"), Trial { study: "study", position: at + 1, condition: 0 })
-    state.answers.insert(("study", "0", "{at}"), Private("study", Answer { typed: uses_of(char) }))
+    state.answers.insert(("study", "0", "{at}"), Private("study", Answer { typed }))
   }
 
   state
+}
+
+// The sentence is long enough that every typed word is reported.
+pub fn study_of_characters(chars: [Char], edition: Edition) -> State {
+  sentence = Sentence("z ".repeat(7), "z.wav", ["z"], Map(), edition)
+  study_of_answers(chars.map(char => (sentence, uses_of(char))), edition)
+}
+
+const accented: List<Text> = [
+  "Pat´s",
+  "Pat's",
+  "Pat",
+  "won`t",
+  "rock´n´roll",
+  "l´eau",
+  "o\u{1ffd}clock",
+  "d\u{1fef}or",
+  "`tin´",
+  "it'´s",
+  "ma´am's",
+  "cat",
+]
+
+// A sentence as the first edition stored it, with its words broken at ´ and
+// `. Any piece may be a key word, and may have a variant, which is the piece with an x after it.
+pub fn broken_sentence(edit rng: Rng) -> Sentence {
+  text = List.filled_by(rng.between(1, 6), _ => pick(accented, edit rng)).join(" ")
+  var key_words = List<Spelling>(), variants = Map<Spelling, Spellings>()
+  for at, piece in words.split(text, :first) {
+    if at == 0 or rng.below(3) == 0 { key_words.push(piece) }
+    if rng.below(3) == 0 { variants[piece] = ["{piece}x"] }
+  }
+
+  Sentence(text, "a.wav", key_words, variants, :first)
+}
+
+fn mistype(word: Str, edit rng: Rng) -> Text {
+  pieces = words.split(word, :first)
+  match rng.below(6) {
+    0 => pieces.join("’")
+    1 => pieces.join("x'")
+    2 => "{pick(pieces, edit rng)}x"
+    3 => pick(pieces, edit rng)
+    else => word
+  }
+}
+
+pub fn study_of_broken_sentences(edition: Edition) -> State {
+  var rng = random.new(0)
+  answers = List.filled_by(2_000, _ => {
+    sentence = broken_sentence(edit rng)
+    (sentence, sentence.text.words().map(word => mistype(word, edit rng)).join(" "))
+  })
+
+  study_of_answers(answers, edition)
 }

@@ -42,7 +42,10 @@ fn marked_answers(state: State, broken: BrokenSeal, listener_id: Str) -> List<Ma
   claim every answer in result {
     broken.typed(state, listener_id, answer.sentence) == answer.typed
       and state.pools.row((broken.study_id(), answer.sentence)) is some(sentence)
-      and answer.marks == scoring.mark(sentence.words, words.split(answer.typed, broken.edition))
+      and answer.marks == scoring.mark(
+        sentence.marked_by(broken.edition).words,
+        words.split(answer.typed, broken.edition),
+      )
   }
 
   playlist = state.playlist(broken.study_id(), listener_id)
@@ -59,7 +62,7 @@ fn marked_answers(state: State, broken: BrokenSeal, listener_id: Str) -> List<Ma
     }
 
     typed = broken.typed(state, listener_id, sentence_id) else continue
-    sentence = state.sentence_in(broken.study_id(), sentence_id)
+    sentence = state.sentence_in(broken.study_id(), sentence_id).marked_by(broken.edition)
     marked.push(MarkedAnswer {
       position: trial.position,
       condition: trial.condition,

@@ -15,7 +15,12 @@ import ./state { Answer, Enrollment, Study, Typed }
 //
 // If a change departs from them, it would alter the results of real studies that have already
 // closed. Don't record them again. Add an edition, as editions.stet says.
-data Record { large: List<Text>, digests: List<Text>, characters: List<Text> }
+data Record {
+  large: List<Text>,
+  digests: List<Text>,
+  characters: List<Text>,
+  broken_sentences: Text,
+}
 
 const first_large: [u8] = embed "recorded/first/large.json"
 const first_digests: [u8] = embed "recorded/first/digests.txt"
@@ -27,11 +32,16 @@ fn record_of(edition: Edition) -> Record {
     large: lines_of(first_large),
     digests: lines_of(first_digests),
     characters: lines_of(first_characters),
+    broken_sentences: "82dc208bf93604b9",
   }
 
   match edition {
     :first => first
-    :second => Record { ..first, characters: lines_of(second_characters) }
+    :second => Record {
+      ..first,
+      characters: lines_of(second_characters),
+      broken_sentences: "1223083b25a378af",
+    }
   }
 }
 
@@ -76,6 +86,12 @@ test "2,000 small studies, which are full of ties, are reported as they first we
   set_time_limit(120s)
   (edition, batch) = (each(Edition.all), each(1..=40))
   expect digest_of_fifty_small_studies(batch, edition) == record_of(edition).digests[batch]
+}
+
+test "sentences that were stored with broken words are reported as they first were" {
+  edition = each(Edition.all)
+  expect digest(replies(made_up.study_of_broken_sentences(edition)))
+    == record_of(edition).broken_sentences
 }
 
 // Unicode has 17 planes of 65,536 code points.

@@ -46,7 +46,10 @@ spec fn heard_at(
   if trial.condition != condition { return 0 }
   typed = broken.typed(state, listener_id, sentence_id) else return 0
   sentence = state.pools.row((broken.study_id(), sentence_id)) else return 0
-  alignment.most_key_words(sentence.words, words.split(typed, broken.edition))
+  alignment.most_key_words(
+    sentence.marked_by(broken.edition).words,
+    words.split(typed, broken.edition),
+  )
 }
 
 spec fn total_at(
@@ -63,7 +66,7 @@ spec fn total_at(
   }
 
   sentence = state.pools.row((broken.study_id(), sentence_id)) else return 0
-  sentence.words.count(word => word.is_key)
+  sentence.marked_by(broken.edition).words.count(word => word.is_key)
 }
 
 spec fn heard_in(answer: MarkedAnswer, condition: Int) -> Int {

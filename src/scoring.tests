@@ -1,11 +1,13 @@
+import random
 import ./editions
+import ./made_up
 import ./sentence { Sentence, Spelling, Spellings }
 import ./words
 
 const apostrophes: [Char; 6] = ['\'', '‘', '’', 'ʼ', '´', '`']
 
 fn mark_text(sentence: Sentence, typed: Str) -> List<Mark> {
-  mark(sentence.words, words.split(typed, editions.current))
+  mark(sentence.marked_by(editions.current).words, words.split(typed, editions.current))
 }
 
 test "a sentence, its key words, its variants and an answer may each have any apostrophe" {
@@ -46,4 +48,35 @@ test "wherever an apostrophe is, which one it is makes no difference" (pieces: L
   mixed = write_out(pieces, choice => apostrophes[choice % 6])
   plain = write_out(pieces, _ => '\'')
   expect words.split(mixed, editions.current) == words.split(plain, editions.current)
+}
+
+fn count_heard(marks: [Mark]) -> Int { marks.count(each => each.is_heard) }
+
+test "a sentence that was stored with broken words earns them all, with any apostrophe" (
+  seed: u64,
+) {
+  var rng = random.new(seed)
+  sentence = made_up.broken_sentence(edit rng)
+  for typed in [sentence.text] + apostrophes.map(char => sentence.text.replace("´", "{char}")) {
+    marks = mark_text(sentence, typed)
+    expect not marks.is_empty() and count_heard(marks) == marks.size
+  }
+}
+
+test "whatever the first edition stored, its words are joined into those of the text" (
+  pieces: List<Piece>,
+) {
+  text = "key {write_out(pieces, choice => apostrophes[choice % 6])}".first_bytes(60)
+  joined = Sentence(text, "a.wav", ["key"], Map(), :first).marked_by(:second)
+  expect joined.words.map(word => word.spelling) == words.split(text, :second)
+}
+
+test "a broken word is one key word, and what its key pieces accepted still counts" {
+  variants: [(Spelling, Spellings)] = [("rock", ["rok"]), ("n", ["an"])]
+  sentence = Sentence("Rock´n´roll", "a.wav", ["rock", "roll"], Map.of_pairs(variants), :first)
+  for typed in ["rock´n´roll", "rok'n'roll", "rock'an'roll", "rock", "rok", "roll"] {
+    expect mark_text(sentence, typed).map(each => each.is_heard) == [true]
+  }
+
+  for typed in ["n", "an", "rock'n'role"] { expect count_heard(mark_text(sentence, typed)) == 0 }
 }

@@ -1,4 +1,6 @@
 // A recorded sentence, and how it's marked: which words are key, and how else each may be spelled.
+part broken_words
+
 import error
 import ./editions { Edition }
 import ./words
@@ -18,8 +20,14 @@ pub data Word { spelling: Text, is_key: Bool, variants: List<Text> = [] }
 
 pub fn Word.accepts(self, typed: Str) -> Bool { typed == @spelling or @variants.has(typed) }
 
-// `recording` is the institute's name for the audio, which isn't kept here.
-pub data Sentence { text: SentenceText, recording: Recording, words: List<Word> }
+// `recording` is the institute's name for the audio, which isn't kept here. `split_by` is the
+// edition that found its words, so go through `marked_by` to compare them with an answer's.
+pub data Sentence {
+  text: SentenceText,
+  recording: Recording,
+  words: List<Word>,
+  split_by: Edition = :first,
+}
 
 // Fails with 400 unless every word that's named is in the text. A word that the text has twice is
 // marked in the same way both times.
@@ -45,7 +53,7 @@ pub fn Sentence.new(
     }
   }
 
-  Sentence { text, recording, words: marked }
+  Sentence { text, recording, words: marked, split_by: edition }
 }
 
 pub fn Sentence.key_words(self) -> List<Text> {

@@ -9,7 +9,7 @@
 import server/scenarios { TestClient, power_loss, start }
 import ./main
 import ./report { MarkedAnswer }
-import ./scenes { admin, marked_answers, score }
+import ./scenes { add_sentence, admin, marked_answers, score, try_answers }
 
 with scenarios
 
@@ -59,8 +59,37 @@ test "a study that was open at the upgrade takes ´ as an apostrophe" {
     for name in ["cat", "dee"] {
       answers = marked_answers(ada, study, name)
       expect score_for(answers, "They don't like Tom's dog.") == "4 of 4"
+      expect score_for(answers, "Sam´s grey hat won´t fit.") == "3 of 3"
     }
 
+    expect ada.get("/studies/{study}/results").json_at("confusions") == "[]"
     expect_old_replies(ada)
+  })
+}
+
+test "a sentence that was stored with ´ earns all its key words in a new study" {
+  with_old_data(() => {
+    ada = admin()
+    kite = ada.get("/sentences").text_at("items.2.id")
+    typed: [Str] = [
+      "Pat´s kite won´t fly.",
+      "Pat's kite won't fly",
+      "Pat kite fly",
+      "Pam´s kite won´t fly",
+    ]
+    expect try_answers(ada, kite, typed).map(score) == ["3 of 3", "3 of 3", "3 of 3", "2 of 3"]
+    expect add_sentence(ada, "Pat's kite won't fly.", ["kite"]).status() == 409
+  })
+}
+
+test "a sentence that was stored with ´ can be marked afresh as the bank lists it" {
+  with_old_data(() => {
+    ada = admin()
+    bank = ada.get("/sentences")
+    (key_words, variants) = (bank.json_at("items.2.key_words"), bank.json_at("items.2.variants"))
+    expect key_words == `["pat's","kite","fly"]` and variants == `{"pat's":["pat"]}`
+    marking = "\{\"key_words\": {key_words}, \"variants\": {variants}}"
+    expect ada.put("/sentences/{bank.text_at("items.2.id")}/marking", marking).body
+      == bank.json_at("items.2")
   })
 }
