@@ -47,7 +47,8 @@ None.
   hadn't closed before ´ and ` were among them.
 - A sentence that was stored before then has a word such as "Pat´s" in pieces, and now they're read
   as one word. That's a key word if any piece was, and only one, because of rule 2. A key piece, such
-  as "Pat", still earns it too, and the bank lists that as a variant until it's marked afresh.
+  as "Pat", still earns it too, and the bank lists that as a variant until it's marked afresh. That
+  variant doesn't keep another sentence out of the bank.
 - Full-width letters are different letters.
 - Extra words cost nothing, up to an answer's 60.
 - Among alignments that credit equally many key words, the one with the most other words right wins.

@@ -13,25 +13,46 @@ pub fn Sentence.marked_by(take self, edition: Edition) -> Sentence {
   }
 }
 
+// Returns the words that sentences are compared by, or none if the stored ones will do. A key piece
+// isn't a spelling of its word here, or "He can swim" would be the same sentence as "He can´t
+// swim".
+fn Sentence.joined_words(self) -> List<Word>? {
+  // The indexes call this for every row as the server starts.
+  claim never panics
+  claim terminates
+
+  if @may_be_broken() { @broken_words().map(word => word.joined()) } else { none }
+}
+
+spec fn Sentence.whole_words(self) -> [Word] {
+  opaque
+
+  // With a plain `else`, the proof of `State.rules` would have to show that memory never runs out.
+  if @joined_words() returns some(joined) { return joined }
+  @words
+}
+
 // `words.split` takes the last two, which are Greek accents, for the first two.
 fn Sentence.may_be_broken(self) -> Bool {
   @split_by is :first and @text.chars.any(char => char is '´' | '`' | '\u{1ffd}' | '\u{1fef}')
 }
 
-// A whole word, and each stored piece of it with the byte where that begins.
-data BrokenWord { whole: Text, pieces: List<(Size, Word)> }
+data BrokenWord { whole: Text, pieces: List<Piece> }
+
+// A stored word, and the parts of the whole word on either side of it.
+data Piece { before: Text, stored: Word, after: Text }
 
 fn Sentence.broken_words(self) -> List<BrokenWord> {
-  var broken = List<BrokenWord>(), next = 0
+  var broken = List<BrokenWord>(), next: Size = 0
   for whole in words.split(@text, :second) {
-    var pieces = List<(Size, Word)>(), at: Size = 0
-    while at < whole.size {
-      piece = @words[next]
-      pieces.push((at, piece))
-      at = whole.skip(at + piece.spelling.size, "'")
-      next += 1
+    var pieces = List<Piece>(), rest = whole[..]
+    for stored in @words[next..] {
+      after = rest.strip_prefix(stored.spelling) else break
+      pieces.push(Piece { before: whole.trim_suffix(rest), stored, after })
+      rest = after.trim_chars("'")
     }
 
+    next += pieces.size
     broken.push(BrokenWord { whole, pieces })
   }
 
@@ -41,21 +62,17 @@ fn Sentence.broken_words(self) -> List<BrokenWord> {
 // It's one key word however many of its pieces were, since one typed word can't earn two. A piece's
 // variant respells that part of it.
 fn BrokenWord.joined(self) -> Word {
-  respelled = @pieces.flat_map(((at, piece)) => {
-    (before, after) = (@whole[..at], @whole[at + piece.spelling.size..])
-    piece.variants.map(variant => "{before}{variant}{after}")
+  respelled = @pieces.flat_map(piece => {
+    piece.stored.variants.map(variant => "{piece.before}{variant}{piece.after}")
   })
 
-  Word { spelling: @whole, is_key: @pieces.any(((_, piece)) => piece.is_key), variants: respelled }
+  Word { spelling: @whole, is_key: @pieces.any(piece => piece.stored.is_key), variants: respelled }
 }
 
 // What the researcher listed as earning credit, which it still does.
 fn BrokenWord.key_spellings(self) -> List<Text> {
-  @pieces.flat_map(((_, piece)) => if piece.is_key {
-    [piece.spelling] + piece.variants
-  } else {
-    []
-  })
+  keys = @pieces.filter(piece => piece.stored.is_key)
+  keys.flat_map(piece => [piece.stored.spelling] + piece.stored.variants)
 }
 
 fn Word.accepting(take self, spellings: [Text]) -> Word {

@@ -78,7 +78,8 @@ fn is_digit(byte: u8?) -> Bool { byte is some('0'..='9') }
 pub fn Sentence.last_spellings(self) -> List<Text> {
   claim every spelling: Text { result.has(spelling) == @may_end_with(spelling) }
 
-  last = @words.last() else return []
+  joined = @joined_words()
+  last = (joined else @words).last() else return []
   [last.spelling] + last.variants
 }
 
@@ -86,9 +87,12 @@ pub fn Sentence.last_spellings(self) -> List<Text> {
 pub fn Sentence.sounds_like(self, other: Sentence) -> Bool {
   claim result == are_alike(self, other)
 
-  if @words.is_empty() or @words.size != other.words.size { return false }
-  for at, word in @words {
-    theirs = other.words[at]
+  (joined, other_joined) = (@joined_words(), other.joined_words())
+  spoken = joined else @words
+  other_spoken = other_joined else other.words
+  if spoken.is_empty() or spoken.size != other_spoken.size { return false }
+  for at, word in spoken {
+    theirs = other_spoken[at]
     is_shared = word.accepts(theirs.spelling) or theirs.variants.any(each => word.accepts(each))
     if not is_shared { return false }
   }
@@ -98,12 +102,20 @@ pub fn Sentence.sounds_like(self, other: Sentence) -> Bool {
 
 // Whether both can be written with the same words.
 pub spec fn are_alike(one: Sentence, other: Sentence) -> Bool {
-  0 < one.words.size == other.words.size
-    and every at, word in one.words { share_a_spelling(word, other.words[at]) }
+  opaque
+
+  claim if result {
+    any spelling: Text { one.may_end_with(spelling) and other.may_end_with(spelling) }
+  }
+
+  0 < one.whole_words().size == other.whole_words().size
+    and every at, word in one.whole_words() { share_a_spelling(word, other.whole_words()[at]) }
 }
 
 pub spec fn Sentence.may_end_with(self, spelling: Str) -> Bool {
-  @words.last() is some(word) and is_spelling_of(word, spelling)
+  opaque
+
+  @whole_words().last() is some(word) and is_spelling_of(word, spelling)
 }
 
 spec fn share_a_spelling(one: Word, other: Word) -> Bool {

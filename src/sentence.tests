@@ -40,3 +40,14 @@ test "sentences sound alike if each pair of words shares a spelling" {
 test "a sentence's letters run together, but its numbers don't" {
   expect marked("It's 1.5 kg, or 3 1/3 lb.", ["kg"], []).letters() == "its1 5kgor3 1 3lb"
 }
+
+test "a sentence that was stored with broken words sounds like any spelling that it accepted" {
+  stored = Sentence("It´s Jon´s", "a.wav", ["jon"], Map.of_pairs([("jon", ["john"])]), :first)
+  for text in ["It's Jon's", "It´s John´s"] {
+    added = marked(text, ["it's"], [])
+    expect stored.sounds_like(added) and added.sounds_like(stored)
+    expect stored.last_spellings().has(added.last_spellings()[0])
+  }
+
+  expect not stored.sounds_like(marked("It's Jon", ["jon"], []))
+}

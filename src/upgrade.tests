@@ -93,3 +93,29 @@ test "a sentence that was stored with ´ can be marked afresh as the bank lists 
       == bank.json_at("items.2")
   })
 }
+
+test "a sentence that was stored with ´ is still recognized by its variants" {
+  with_old_data(() => {
+    ada = admin()
+    if each(false, true) {
+      // Now only the studies' copies have the variant.
+      path = "/sentences/{ada.get("/sentences").text_at("items.1.id")}/marking"
+      expect ada.put(path, `{"key_words": ["hat"]}`).status() == 200
+    }
+
+    for text in ["Sam´s gray hat won´t fit.", "Sam's gray hat won't fit."] {
+      expect add_sentence(ada, text, ["hat"]).status() == 409
+    }
+
+    expect add_sentence(ada, "Sam grey hat won fit.", ["hat"]).status() == 201
+  })
+}
+
+test "a sentence that was stored with ´ can't be linked to a newer one" {
+  with_old_data(() => {
+    ada = admin()
+    id = add_sentence(ada, "Pat's kyte won't fly.", ["fly"]).text_at("id")
+    marking = `{"key_words": ["fly"], "variants": {"kyte": ["kite"]}}`
+    expect ada.put("/sentences/{id}/marking", marking).status() == 409
+  })
+}
