@@ -39,6 +39,7 @@ call $ada /studies/$study/results
 | Anyone | `POST /join`, `POST /login` | Takes `name` and `password`, and returns a bearer `token`. Whoever joins is a listener |
 | Anyone | `GET /healthz` | Says whether the service is up |
 | Member | `POST /logout` | Ends the session |
+| Member | `POST /password` | Takes `old_password` and `new_password`, and replies as `/login` does. All their earlier tokens stop working |
 | Listener | `GET /playlists`, `GET /playlists/:id` | Shows which positions are `unanswered`. A playlist has its study's id |
 | Listener | `POST /playlists/:id/answers` | Takes a `position`, from 1, and its `text`, once. An empty text means that nothing was understood |
 | Researcher | `GET /sentences`, `POST /sentences` | The bank. It refuses a sentence that it already has |

@@ -29,7 +29,7 @@ fn add_routes(edit router: http.Router<Text>) {
   claim before http.Router.adds(_, route, _) {
     route.entry is :staff
       or route.text is "GET /playlists" | "GET /playlists/:id" | "POST /playlists/:id/answers"
-        | "POST /join" | "POST /login" | "POST /logout" | "GET /healthz"
+        | "POST /join" | "POST /login" | "POST /logout" | "POST /password" | "GET /healthz"
   }
 
   accounts.add_routes(edit router)

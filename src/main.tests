@@ -5,15 +5,16 @@ import server/request_search
 import server/scenarios { Reply, TestClient, anonymous }
 import server/two_worlds
 import ./scenes {
-  add_sentence, add_sentences, add_study, admin, appoint_researcher, enroll_in, log_in, send_answer,
-  sign_up, with_server,
+  add_sentence, add_sentences, add_study, admin, appoint_researcher, send_password, enroll_in,
+  log_in, send_answer, sign_up, with_server,
 }
 
 with scenarios
 
 // A customer here is one listener. Researchers are staff, who work with every listener.
 fn set_up_customer(name: Str) -> Customer {
-  (listener, spare, ada) = (sign_up(name), log_in(name), admin())
+  expect send_password(sign_up(name), "{name} password", "{name} password").status() == 200
+  (listener, spare, ada) = (log_in(name), log_in(name), admin())
   _ = appoint_researcher("{name}-researcher")
   variants: Map<Text, List<Text>> = Map.of_pairs([("sat", ["satt"]), ("down", ["doun"])])
   marking = json.object().put("key_words", ["sat"]).put("variants", variants)
@@ -53,6 +54,12 @@ test "no sequence of requests breaks a rule" (seed: request_search.Seed) {
   request_search.run(with_server, seed, set_up_everyone)
 }
 
+// two_worlds can't make these up. The password is wrong, since a right one would end the session.
+fn try_changes(outsider: TestClient, sentence: Str) {
+  _ = outsider.delete("/sentences/{sentence}")
+  _ = send_password(outsider, "a wrong password", "a new password")
+}
+
 // The scene runs twice, and one sentence differs, so that Ann is right about it in only one world.
 // Then she tries every route, and has to be sent the same both times.
 test "a listener can't tell what was said or whether they were right, even after closing" {
@@ -69,7 +76,7 @@ test "a listener can't tell what was said or whether they were right, even after
     study = add_study(ada, add_sentences(ada, "red", 3) + [secret.text_at("id")]).text_at("id")
     _ = enroll_in(ada, study, "ann")
     for position in 1..=4 { _ = send_answer(ann, study, position, "the blue hen sang") }
-    _ = ann.delete("/sentences/{secret.text_at("id")}")
+    try_changes(ann, secret.text_at("id"))
     if is_closed { _ = ada.post("/studies/{study}/close", "") }
   })
 }
@@ -106,7 +113,7 @@ test "a listener can't tell a study's settings or noise levels, or how many it h
       () => add_design(ada, `"settings": ["mild"], "noise_levels_db": [-3, 0, 3.5, 6]`, sentences),
     )
     expect enroll_in(ada, secret.text_at("id"), "ann").status() == 201
-    _ = ann.delete("/sentences/{sentences[0]}")
+    try_changes(ann, sentences[0])
     answer_some(ada, ann, secret.text_at("id"), is_closed)
   })
 }
@@ -125,7 +132,7 @@ test "a listener can't tell which setting, level or sentence a trial has" {
       () => ["ann", "bob"].map(name => enroll_in(ada, study, name))[0],
       () => ["bob", "ann"].map(name => enroll_in(ada, study, name))[1],
     )
-    _ = ann.delete("/sentences/{sentences[0]}")
+    try_changes(ann, sentences[0])
     answer_some(ada, ann, study, is_closed)
   })
 }
@@ -146,7 +153,7 @@ test "until closing, not even the admin can tell what was typed" {
         () => send_answer(ann, study, 1, "the red fox ran"),
         () => send_answer(ann, study, 2, ""),
       )
-      for outsider in [ada, bob] { _ = outsider.delete("/sentences/{sentences[0]}") }
+      for outsider in [ada, bob] { try_changes(outsider, sentences[0]) }
       worlds.also_get(["/studies/{study}/results", "/studies/{study}/listeners/ann/answers"])
     },
     except: ["POST /studies/:id/close"],

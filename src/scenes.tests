@@ -18,6 +18,15 @@ pub fn log_in(name: Str) -> TestClient {
     .with_login(anonymous().post("/login", "name={name}&password={name}+password", :form))
 }
 
+pub fn try_login(name: Str, password: Str) -> Reply {
+  anonymous().post("/login", json.object().put("name", name).put("password", password).finish())
+}
+
+pub fn send_password(member: TestClient, old_password: Str, new_password: Str) -> Reply {
+  body = json.object().put("old_password", old_password).put("new_password", new_password)
+  member.post("/password", body.finish())
+}
+
 pub fn admin() -> TestClient { log_in("ada") }
 
 pub fn appoint_researcher(name: Str) -> TestClient {
