@@ -25,6 +25,7 @@ None.
 - An admin can dismiss, reset or appoint an earlier admin, but not themselves or a newer one. Those
   who were added before admins had ranks are equals. Starting the server dismisses nobody, and
   readmits nobody.
+- An earlier admin who's appointed becomes a plain researcher, whether or not they'd been dismissed.
 - The institute plays the audio. The service keeps each recording's name, and shows the playlist only
   to researchers.
 - Two sentences are the same when they have the same recording, or the same letters apart from case,

@@ -50,7 +50,7 @@ call $ada /studies/$study/results
 | Researcher | `GET /studies/:id/listeners`, `GET /studies/:id/listeners/:name` | How many answers each has given, and one's playlist |
 | Researcher | `POST /studies/:id/close` | Ends the study for good |
 | Researcher | `GET /studies/:id/results`, `GET /studies/:id/listeners/:name/answers` | After closing: the results, and one listener's marked answers |
-| Admin | `POST /researchers`, `DELETE /researchers/:name` | Appoints the member with this `name`, or dismisses them. The admin is a researcher too |
+| Admin | `POST /researchers`, `DELETE /researchers/:name` | Appoints the member with this `name`, or dismisses a researcher or an earlier admin. The admin is a researcher too |
 | Admin | `POST /password-resets` | Gives the member with this `name` a new `password` |
 
 A list has `items` and `next`, and takes `?limit=` and `?from=`, which is the last page's `next`. An
@@ -59,6 +59,26 @@ error has an `error` code and a `message`. To retry a write safely, send an `Ide
 A sentence may have 30 words in 300 bytes, with 10 variants of each word, and an answer 60 words in
 400 bytes. A study may have 20 settings, 25 levels, 2,000 sentences, 500 trials in a playlist and
 100,000 in all. The largest takes up to about 8 seconds and 330 MB to report.
+
+## If a password leaks
+
+Its owner changes it with `POST /password`. If a thief has done that first, the admin resets it.
+**The admin is trusted with listeners' accounts:** they can set a listener's password, and then give
+the answers that are still missing.
+
+If it's an admin's password that the thief has changed:
+
+1. Restart the server with a new `ADMIN_NAME` and `ADMIN_PASSWORD`, which adds another admin. The
+   name has to be one that nobody has, even a listener. Each name is only used once, so a restart
+   never resets a password, dismisses anyone or readmits anyone.
+2. Log in as the new admin, and send `DELETE /researchers/:name` with the earlier one's name. Their
+   tokens and password stop working at once.
+3. Dismiss anyone whom the thief appointed, and reset any password that they set.
+4. To give the account back to its owner, as a researcher, reset its password first, and then appoint
+   them.
+
+An admin gets 403 for dismissing, resetting or appointing themselves or a newer admin. Admins from
+before this rule are equals, so it takes a new one to dismiss any of them.
 
 ## Reading the results
 

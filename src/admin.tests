@@ -1,5 +1,7 @@
-import server/scenarios { anonymous }
-import ./scenes { admin, appoint_researcher, sign_up, with_server }
+import server/scenarios { anonymous, as_user, start }
+import ./scenes {
+  admin, appoint_researcher, send_password, sign_up, start_with_admin, try_login, with_server,
+}
 
 with scenarios
 
@@ -38,5 +40,76 @@ test "a listener keeps their account when their password is reset" {
     login = `{"name": "ann", "password": "a new password"}`
     expect admin().post("/password-resets", login).status() == 204
     expect anonymous().post("/login", login).text_at("id") == joined.text_at("id")
+  })
+}
+
+test "a newer admin shuts out a thief who changed the password, and can let its owner back in" {
+  with_server(() => {
+    thief = as_user("thief").with_login(send_password(admin(), "ada password", "the thief's own"))
+    start_with_admin("bea")
+    bea = scenes.log_in("bea")
+    expect bea.delete("/researchers/ada").status() == 204
+    expect thief.get("/studies").status() == 401
+
+    expect bea.post("/password-resets", `{"name": "ada", "password": "a new password"}`).status()
+      == 204
+    expect try_login("ada", "a new password").status() == 403
+    expect bea.post("/researchers", `{"name": "ada"}`).status() == 204
+    expect thief.get("/studies").status() == 401
+    expect try_login("ada", "the thief's own").status() == 401
+    expect try_login("ada", "a new password").int_at("role") == roles.researcher
+  })
+}
+
+test "starting with the name of someone who has joined doesn't make them an admin" {
+  with_server(() => {
+    ann = sign_up("ann")
+    start_with_admin(each("ann", "ANN"))
+    expect ann.get("/studies").status() == 403 and admin().get("/studies").status() == 200
+  })
+}
+
+type Name = ada | bea | cy
+type Step = start_as(Name) | dismiss(Name, Name) | appoint(Name, Name)
+type Steps = List<Step> where it.size <= 12
+
+test "whatever the order of starts, only a newer admin dismisses or readmits someone" (
+  steps: Steps,
+) {
+  with_server(() => {
+    var added: List<Name> = [:ada], dismissed = Set<Name>(), appointed = Set<Name>()
+    for step in steps {
+      match step {
+        :start_as(name) => {
+          start_with_admin(name.name)
+          added.push_unique(name)
+        }
+        :dismiss(caller, name) | :appoint(caller, name) => {
+          caller_at = added.find(caller) else continue
+          at = added.find(name) else continue
+          if dismissed.has(caller) { continue }
+          client = scenes.log_in(caller.name)
+          is_allowed = not appointed.has(caller) and (caller_at > at or appointed.has(name))
+          reply = if step is :dismiss(_, _) {
+            if is_allowed { dismissed.add(name) }
+            client.delete("/researchers/{name}")
+          } else {
+            if is_allowed {
+              dismissed.swap_remove(name)
+              appointed.add(name)
+            }
+
+            client.post("/researchers", json.object().put("name", name.name).finish())
+          }
+
+          expect reply.status() == if is_allowed { 204 } else { 403 }
+        }
+      }
+
+      for name in added {
+        expect try_login(name.name, "{name} password").status()
+          == if dismissed.has(name) { 403 } else { 200 }
+      }
+    }
   })
 }

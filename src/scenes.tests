@@ -1,7 +1,7 @@
 // Steps that the scenario tests share. They run the real server on a simulated network, disk and
 // clock.
 import json
-import server/scenarios { Reply, TestClient, anonymous, as_user }
+import server/scenarios { Reply, TestClient, anonymous, as_user, start }
 import ./main
 import ./report { Answers, MarkedAnswer }
 
@@ -28,6 +28,22 @@ pub fn send_password(member: TestClient, old_password: Str, new_password: Str) -
 }
 
 pub fn admin() -> TestClient { log_in("ada") }
+
+pub fn start_with_admin(name: Str) {
+  start(["ADMIN_NAME={name}", "ADMIN_PASSWORD={name} password"])
+}
+
+// The statuses that this caller gets for resetting, appointing and dismissing that member.
+pub fn try_to_manage(caller: TestClient, name: Str) -> List<Int> {
+  named = json.object().put("name", name)
+  reset = caller.post("/password-resets", (copy named).put("password", "a new password").finish())
+  replies = [
+    reset,
+    caller.post("/researchers", named.finish()),
+    caller.delete("/researchers/{name}"),
+  ]
+  replies.map(reply => reply.status())
+}
 
 pub fn appoint_researcher(name: Str) -> TestClient {
   researcher = sign_up(name)

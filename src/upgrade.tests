@@ -6,10 +6,13 @@
 //   don´t like tom´s dog" for "They don't like Tom's dog.", and "Sam´s grey hat won´t fit." just as
 //   it's written. That one's key words are Sam, grey and won, and grey may be spelled gray.
 // - The bank also has "Pat´s kite won´t fly.", with the key words Pat, kite and fly.
-import server/scenarios { TestClient, power_loss, start }
+import server/scenarios { TestClient, as_user, power_loss, start }
 import ./main
 import ./report { MarkedAnswer }
-import ./scenes { add_sentence, admin, marked_answers, score, try_answers }
+import ./scenes {
+  add_sentence, admin, marked_answers, log_in, score, start_with_admin, try_answers, try_login,
+  try_to_manage,
+}
 
 with scenarios
 
@@ -18,10 +21,13 @@ const old_data = embed "recorded/old_data/"
 // What that release sent as the closed study's results, and as Ann's and Bob's marked answers.
 const old_replies: [u8] = embed "recorded/old_replies.jsonl"
 
-fn with_old_data(scene: fn()) {
+// Ada's, from that scene.
+const old_token = "s_4568fc7514ae727ffc30d0c949ca39f5"
+
+fn with_old_data(admin_name: Str = "ada", scene: fn()) {
   scenarios.run(main.main, autostart: false, () => {
     for (name, bytes) in old_data { scenarios.write_file("data/{name}", bytes) }
-    start(["ADMIN_NAME=ada", "ADMIN_PASSWORD=ada password"])
+    start_with_admin(admin_name)
     scene()
   })
 }
@@ -117,5 +123,38 @@ test "a sentence that was stored with ´ can't be linked to a newer one" {
     id = add_sentence(ada, "Pat's kyte won't fly.", ["fly"]).text_at("id")
     marking = `{"key_words": ["fly"], "variants": {"kyte": ["kite"]}}`
     expect ada.put("/sentences/{id}/marking", marking).status() == 409
+  })
+}
+
+test "admins that the data already has remain equals" {
+  with_old_data(each("ada", "abe", "bea"), () => {
+    expect try_to_manage(admin(), "abe") == [403, 403, 403]
+    expect try_to_manage(log_in("abe"), "ada") == [403, 403, 403]
+  })
+}
+
+test "each new admin can dismiss an earlier one for good, and not the other way round" {
+  with_old_data("bea", () => {
+    ada = as_user("ada").with_header("authorization", "Bearer {old_token}")
+    (bea, rae) = (log_in("bea"), log_in("rae"))
+    (bank, studies) = (ada.get("/sentences"), ada.get("/studies"))
+    expect bank.status() == 200 and try_to_manage(ada, "bea") == [403, 403, 403]
+    start_with_admin("ada")
+    expect try_to_manage(ada, "bea") == [403, 403, 403]
+
+    expect bea.delete("/researchers/ada").status() == 204
+    for _ in 0..2 {
+      expect ada.get("/studies").status() == 401
+        and try_login("ada", "ada password").status() == 403
+      start_with_admin("ada")
+    }
+
+    expect try_to_manage(bea, "bea") == [403, 403, 403]
+    expect rae.get("/sentences").body == bank.body and rae.get("/studies").body == studies.body
+
+    start_with_admin("cy")
+    expect try_to_manage(bea, "cy") == [403, 403, 403]
+    expect log_in("cy").delete("/researchers/bea").status() == 204
+    expect bea.get("/studies").status() == 401
   })
 }
