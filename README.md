@@ -60,6 +60,9 @@ A sentence may have 30 words in 300 bytes, with 10 variants of each word, and an
 400 bytes. A study may have 20 settings, 25 levels, 2,000 sentences, 500 trials in a playlist and
 100,000 in all. The largest takes up to about 8 seconds and 330 MB to report.
 
+Two sentences that studies already have can't be linked. If they turn out to be the same, a listener
+can still be dealt both, so leave both out of later studies.
+
 ## If a password leaks
 
 Its owner changes it with `POST /password`. If a thief has done that first, the admin resets it.
@@ -83,7 +86,14 @@ before this rule are equals, so it takes a new one to dismiss any of them.
 ## Reading the results
 
 An answer is aligned with its sentence so as to credit the most key words in the order that they
-were spoken, whatever their case or punctuation. Trials with no answer are left out.
+were spoken, whatever their case or punctuation. Trials with no answer are left out. The
+apostrophes ' ‘ ’ ʼ ´ and \` all count alike, but full-width letters are different letters.
+
+**Extra words cost nothing.** That suits open sentences, and not those built from a small known set
+of words, where a listener who types the whole set in order gets full marks.
+
+A study keeps the marking and the statistics that it closed under. So in one that closed before ´ and
+\` were apostrophes, they still split a word.
 
 - **`settings`** has each setting's key words heard at each level. `threshold_db` is where a straight
   line between the levels on either side first falls through half. A higher level is more noise, so a
@@ -104,13 +114,14 @@ sign-in on trust, and don't rule out a request that ends in a 500.
    study's, which are copies of the bank's. A sentence that a study has keeps its text and stays in
    the bank. No route gives a second id to a sentence with the same words, in any spelling that the
    bank or a study lists. Checked at every change: a new sentence doesn't have another's recording
-   or letters. Only tested: finding a sentence's words and letters.
+   or letters. Only tested: finding a sentence's words and letters, which includes joining a word
+   that an earlier release stored in pieces.
 2. **Marking.** Proved: no word earns credit more often than it was typed, and a key word is only
    credited for itself or a listed variant. An answer gets as many key words as can be credited in
    order, so a right one gets them all. `key_words_heard` and `key_words` add up the stored answers
    of that setting and level. Only tested: splitting text into words, reading a researcher's key
-   words and variants, which word a wrong one is paired with, and that the store's index lists each
-   trial just once.
+   words and variants, joining a word that was stored in pieces, which word a wrong one is paired
+   with, and that the store's index lists each trial just once.
 3. **Thresholds.** Proved: each setting is reported with its own counts at each noise level. It gets
    a threshold exactly when more than half was heard at one level and less at a louder one. That
    lies between the two levels of the quietest fall, at the nearest tenth of a decibel to where the
@@ -120,20 +131,28 @@ sign-in on trust, and don't rule out a request that ends in a 500.
    listener's first answer to an open trial just as it's given. Only tested: that the handler gives
    it what was typed, and that no reply depends on that until the study closes. It's in the data
    folder unencrypted, though.
-5. **No feedback.** Proved: every route is for staff, apart from the three `/playlists` routes, those
-   for signing in and out, and `/healthz`. What src/progress.stet replies or refuses for those three
-   depends only on who's enrolled, a study's title, whether it has closed, a playlist's size and
-   which positions are answered. So it doesn't depend on any sentence, setting, noise level or
-   answer's text. Only tested: that a listener isn't staff, that the handlers send just that, and
-   that the other routes give nothing away. Nothing checks how long a reply takes.
+5. **No feedback.** Proved: every route is for staff, apart from the three `/playlists` routes,
+   those for signing in and out, `/password` and `/healthz`. What src/progress.stet replies or
+   refuses for those three depends only on who's enrolled, a study's title, whether it has closed, a
+   playlist's size and which positions are answered. So it doesn't depend on any sentence, setting,
+   noise level or answer's text. Only tested: that a listener isn't staff, that the handlers send
+   just that, and that the other routes give nothing away. Nothing checks how long a reply takes.
 6. **Balance.** Proved: every enrollment is saved with `repeats` trials for each setting at each
    level, and no others, and no route adds one later. The dealer only refuses when it has too few
    sentences. Only tested: choosing, rotating and ordering the sentences, and that the playlist
    which a researcher is sent is the one that was saved.
 7. **Closed studies.** Proved: a closed study never reopens, and its design, sentences, enrollments,
-   trials and answers never change. That a later release reports it in the same way is only tested.
-   src/recorded/ has what the first release reported of a messy study of 4,800 trials and of 2,000
-   small ones, and their results and marked answers have to match it byte for byte.
+   trials and answers never change. It closes under the current edition of the marking, keeps that
+   edition, and has its answers split by it. That an edition reports the same on a later release is
+   only tested. Each has to match, byte for byte, what it first reported of a messy study of 4,800
+   trials, of 2,000 small ones and of sentences stored in pieces, and the words that it first made of
+   every Unicode character. That also catches a toolchain with newer Unicode tables. The server is
+   tested on an earlier release's data folder too.
+8. **Apostrophes.** Only tested, with every combination of the six, and with any of them anywhere in
+   generated text.
+9. **Passwords and admins.** Proved: the role that's worked out for a new admin is above all those
+   that it's compared with. Only tested: that it's compared with every member's, who may manage whom,
+   and that replaced passwords, their tokens and dismissed admins stay out after a restart.
 
 The proofs of the rules about stored data cover every route, and each change is checked against
 those rules as well. They don't look again at rows that were saved before a rule was added. The
