@@ -46,8 +46,8 @@ test "a new password is refused just when signing up with it would be" {
     "password",
     "12345678",
     "annabelle",
-    "é".repeat(4_096),
-    "é".repeat(4_097),
+    "é".repeat(2_048),
+    "é".repeat(2_049),
   )
   with_server(() => {
     body = json.object().put("name", "annabella").put("password", password).finish()
