@@ -14,8 +14,7 @@ pub fn Sentence.marked_by(take self, edition: Edition) -> Sentence {
 }
 
 // Returns the words that sentences are compared by, or none if the stored ones will do. A key piece
-// isn't a spelling of its word here, or "He can swim" would be the same sentence as "He can´t
-// swim".
+// isn't a spelling of its word here, or "He can swim" would be taken for "He can´t swim".
 fn Sentence.joined_words(self) -> List<Word>? {
   // The indexes call this for every row as the server starts.
   claim never panics
@@ -34,7 +33,7 @@ spec fn Sentence.whole_words(self) -> [Word] {
 
 // `words.split` takes the last two, which are Greek accents, for the first two.
 fn Sentence.may_be_broken(self) -> Bool {
-  @split_by is :first and @text.chars.any(char => char is '´' | '`' | '\u{1ffd}' | '\u{1fef}')
+  @split_by is :first and ["´", "`", "\u{1ffd}", "\u{1fef}"].any(accent => @text.contains(accent))
 }
 
 data BrokenWord { whole: Text, pieces: List<Piece> }
