@@ -113,9 +113,9 @@ sign-in on trust, and don't rule out a request that ends in a 500.
    across all studies, and no route replaces or removes one. A trial's sentence is one of its
    study's, which are copies of the bank's. A sentence that a study has keeps its text and stays in
    the bank. No route gives a second id to a sentence with the same words, in any spelling that the
-   bank or a study lists. Checked at every change: a new sentence doesn't have another's recording
-   or letters. Only tested: finding a sentence's words and letters, which includes joining a word
-   that an earlier release stored in pieces.
+   bank or a study lists, apart from a lone piece of a word that an earlier release stored in
+   pieces. Checked at every change: a new sentence doesn't have another's recording or letters. Only
+   tested: finding a sentence's words and letters, which includes joining those pieces.
 2. **Marking.** Proved: no word earns credit more often than it was typed, and a key word is only
    credited for itself or a listed variant. An answer gets as many key words as can be credited in
    order, so a right one gets them all. `key_words_heard` and `key_words` add up the stored answers
