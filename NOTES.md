@@ -16,6 +16,10 @@ None.
    sentence's score.
 9. Even after a restart, a replaced password and its tokens don't work, and a dismissed admin stays
    out unless they're appointed again.
+10. Only listeners with a real threshold under both settings affect a benefit, and a comparison's
+    four counts add up to everyone enrolled.
+11. Swapping the baseline and the setting gives exactly the mirror image, with the same counts.
+12. The listeners' key words add up to those in the results, at each setting and level.
 
 ## Other rules
 - A listener is an account. Anyone may sign up, but only a researcher enrolls someone in a study, and
@@ -61,5 +65,11 @@ None.
 - A level that's at exactly half, between one above and one below, is the threshold. If there are
   several in a row, it's midway between the first and the last.
 - A threshold is rounded to the nearest tenth of a decibel, and a tie goes to the louder.
-- Results aren't stored, but worked out whenever they're asked for, by the edition of the marking and
-  the statistics that the study closed under. So to keep rule 7, a change to either is a new edition.
+- A comparison's baseline is spelled exactly as the study has it, since two settings may differ only
+  in case. An unknown study gets 404 and an open one 409, even if the baseline or a name is wrong too.
+- A listener who was later appointed or dismissed is still listed and compared, unless they're named
+  in `without`.
+- Student's t isn't rounded to four decimals before it's used.
+- Results, listeners' thresholds and comparisons aren't stored, but worked out whenever they're asked
+  for, by the edition of the marking and the statistics that the study closed under. So to keep rule
+  7, a change to either is a new edition.
