@@ -50,6 +50,7 @@ call $ada /studies/$study/results
 | Researcher | `GET /studies/:id/listeners`, `GET /studies/:id/listeners/:name` | How many answers each has given, and one's playlist |
 | Researcher | `POST /studies/:id/close` | Ends the study for good |
 | Researcher | `GET /studies/:id/results`, `GET /studies/:id/listeners/:name/answers` | After closing: the results, and one listener's marked answers |
+| Researcher | `GET /studies/:id/thresholds` | After closing: each listener's `name`, how many they `answered`, and the results' `settings` from their answers alone. It's ordered and paged like the study's listeners |
 | Admin | `POST /researchers`, `DELETE /researchers/:name` | Appoints the member with this `name`, or dismisses a researcher or an earlier admin. The admin is a researcher too |
 | Admin | `POST /password-resets` | Gives the member with this `name` a new `password` |
 

@@ -154,7 +154,8 @@ test "until closing, not even the admin can tell what was typed" {
         () => send_answer(ann, study, 2, ""),
       )
       for outsider in [ada, bob] { try_changes(outsider, sentences[0]) }
-      worlds.also_get(["/studies/{study}/results", "/studies/{study}/listeners/ann/answers"])
+      parts = ["results", "listeners/ann/answers", "thresholds"]
+      worlds.also_get(parts.map(part => "/studies/{study}/{part}"))
     },
     except: ["POST /studies/:id/close"],
   )

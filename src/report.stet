@@ -9,6 +9,7 @@ import json { Json }
 import ./alignment
 import ./design { Design }
 import ./easiness { Lead }
+import ./paging { Listing, Wanted }
 import ./scoring { Mark }
 import ./seal { BrokenSeal }
 import ./state { State, Trial }
@@ -133,7 +134,12 @@ fn add_up(state: State, broken: BrokenSeal, design: Design, listeners: [Text]) -
 pub fn results(state: State, study_id: Str) -> Results {
   claim succeeds == (state.studies.row(study_id) is some(study) and study.is_closed)
   claim if succeeds {
-    reports_each_setting(state, seal.break_seal(state, study_id), result.settings)
+    reports_each_setting(
+      state,
+      seal.break_seal(state, study_id),
+      state.listeners_in(study_id),
+      result.settings,
+    )
   }
 
   broken = seal.break_seal(state, study_id)
@@ -152,4 +158,29 @@ pub fn results(state: State, study_id: Str) -> Results {
       lead: format.Flat(lead),
     }),
   }
+}
+
+// The results' `settings`, from one listener's answers alone.
+fn own_settings(state: State, broken: BrokenSeal, listener_id: Text) -> List<SettingResult> {
+  claim if succeeds { reports_each_setting(state, broken, [listener_id], result) }
+
+  add_up(state, broken, state.study(broken.study_id()).design, [listener_id]).settings()
+}
+
+pub data ListenerThresholds is Json { name: Text, answered: Int, settings: List<SettingResult> }
+
+pub fn thresholds(state: State, study_id: Str, wanted: Wanted) -> Listing<ListenerThresholds> {
+  broken = seal.break_seal(state, study_id)
+
+  // The items are made afterwards, since large ones would end a page sooner than in the study's
+  // list of listeners.
+  rows = state.enrollments.all().under(study_id)
+  page = rows.page(wanted.from, wanted.limit, (key, row) => (key.1, row.name))
+  items = page.items.map(((listener_id, name)) => ListenerThresholds {
+    name,
+    answered: state.answers.count_under((study_id, listener_id)),
+    settings: own_settings(state, broken, listener_id),
+  })
+
+  Listing { items, next: page.next }
 }

@@ -149,6 +149,49 @@ test "the counts agree with a plain recount, beside another study with the same 
   }
 }
 
+fn all_thresholds(state: State) -> List<ListenerThresholds> {
+  page = thresholds(state, "study", Wanted { limit: 1_000 })
+  expect page.next is none
+  page.items
+}
+
+test "the listeners' key words add up to the results', beside another study of theirs" (
+  seed: u64,
+  edition: Edition,
+) {
+  var state = only_study(made_up.small(seed), seed, edition)
+  made_up.add_closed_study(edit state, "study2", made_up.small(~seed), ~seed, edition)
+  (reported, listed) = (results(state, "study"), all_thresholds(state))
+  expect listed.size == reported.listeners
+  expect listed.sum(item => item.answered) == reported.answers
+  for setting, each in reported.settings {
+    for level, point in each.levels {
+      own = listed.map(item => item.settings[setting].levels[level])
+      expect own.sum(it => Int(it.heard)) == point.heard
+      expect own.sum(it => Int(it.total)) == point.total
+    }
+  }
+}
+
+test "a listener's only answer is counted by the edition that the study closed under" {
+  (edition, heard) = each((Edition.first, 2), (Edition.second, 4))
+  var state = State {}
+  design = Design(["off", "on"], [60, 70], 1)
+  study = Study { title: "Pilot", design, is_closed: true, closed_under: edition }
+  key_words: KeyWords = ["don't", "like", "Tom's", "dog"]
+  sentence = Sentence("They don't like Tom's dog.", "a.wav", key_words, Map(), :first)
+  answer = Answer { typed: "they don´t like tom´s dog" }
+  state.studies.insert("study", study)
+  state.pools.insert(("study", "dog"), sentence)
+  state.enrollments.insert(("study", "ann"), Enrollment { name: "ann" })
+  state.trials.insert(("ann", "dog"), Trial { study: "study", position: 1, condition: 0 })
+  state.answers.insert(("study", "ann", "dog"), Private("study", answer))
+
+  [ann] = all_thresholds(state) else panic("it has one listener")
+  expect ann.settings[0].levels.map(it => (Int(it.heard), Int(it.total))) == [(heard, 4), (0, 0)]
+  expect ann.settings[1].reason == :no_answers
+}
+
 // Each sentence has 30 key words, and each answer has 30 wrong ones, which are numbered through the
 // whole study.
 fn largest_study(different_key_words: Size, wrong_word: fn(Int) -> Text) -> State {

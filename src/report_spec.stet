@@ -1,15 +1,16 @@
 // What the reported counts have to be, in terms of the stored rows.
 part of report
 
-// Each setting has its own counts at each noise level, and the verdict that they call for.
+// Each setting has its own counts at each noise level, from these listeners' answers, and the
+// verdict that they call for.
 pub spec fn reports_each_setting(
   state: State,
   broken: BrokenSeal,
+  listeners: [Text],
   settings: [SettingResult],
 ) -> Bool {
   study = state.studies.row(broken.study_id()) else return false
   design = study.design
-  listeners = state.listeners_in(broken.study_id())
   settings.size == design.settings.size and every setting, each in settings {
     each.setting == design.settings[setting]
       and each.follows_from_levels()

@@ -2,7 +2,8 @@
 import error
 import server/http { Request, Staff }
 import server/verbs { Verbs }
-import ./report { Answers, Results }
+import ./paging { Listing, Wanted }
+import ./report { Answers, ListenerThresholds, Results }
 import ./state { database }
 
 // The largest study can need more than a request usually gets. report.tests tries the worst cases.
@@ -14,6 +15,7 @@ pub fn add_routes(edit router: http.Router<Text>) {
   router.read("GET /studies/:id/listeners/:name/answers", show_answers)
   router.with(http.Options { cpu: 60s, memory: max_memory, time_limit: 120s }, group => {
     group.read("GET /studies/:id/results", show_results)
+    group.read("GET /studies/:id/thresholds", list_thresholds)
   })
 }
 
@@ -24,4 +26,13 @@ fn show_answers(_: Staff<Text>, request: Request, id: Str, name: Str) -> Answers
 
 fn show_results(_: Staff<Text>, request: Request, id: Str) -> Results {
   database.read(request, state => report.results(state, id))
+}
+
+fn list_thresholds(
+  _: Staff<Text>,
+  request: Request,
+  id: Str,
+  wanted: Wanted,
+) -> Listing<ListenerThresholds> {
+  database.read(request, state => report.thresholds(state, id, wanted))
 }

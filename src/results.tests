@@ -1,4 +1,5 @@
-import server/scenarios { TestClient, power_loss, start }
+import json
+import server/scenarios { TestClient, anonymous, power_loss, start }
 import ./scenes {
   add_sentence, add_sentences, add_study, admin, enroll_in, log_in, score, send_answer, sign_up,
   try_answers, with_server,
@@ -169,5 +170,128 @@ test "a sentence and its key words may have ´ for an apostrophe" {
     expect try_answers(ada, cup.text_at("id"), ["ben's cup", "ben cup"]).map(score)
       == ["2 of 2", "1 of 2"]
     expect add_sentence(ada, "Ben's cup isn't full.", ["cup"]).status() == 409
+  })
+}
+
+// How many key words a listener hears at 60 dB and at 70 dB, under each setting in turn. A 0 is an
+// empty answer.
+type Heard = List<Int>
+
+const no_answer = -1
+
+const six_listeners: List<(Text, Heard)> = [
+  ("ann", [3, 0, 4, 1]),
+  ("bob", [4, 0, 4, 1]),
+  ("cat", [3, 0, 3, 1]),
+  ("dan", [3, 1, 4, 1]),
+  ("eve", [4, 0, 4, 2]),
+  ("fay", [4, no_answer, 4, 0]),
+]
+
+// Sets up a study whose sentences each have four key words, in which these listeners take part.
+// Returns its path.
+fn run_study(ada: TestClient, settings: List<Text>, listeners: [(Text, Heard)]) -> Text {
+  key_words: List<Text> = ["big", "red", "fox", "ran"]
+  sentences = List.filled_by(2 * settings.size, at => {
+    add_sentence(ada, "Big red fox {at} ran", key_words).text_at("id")
+  })
+
+  design = json.object().put("settings", settings).put("noise_levels_db", [60, 70])
+  body = design.put("title", "Pilot").put("sentences", sentences)
+  study = ada.post("/studies", body.finish()).text_at("id")
+  for (name, heard) in listeners {
+    take_part(ada, study, name, (setting, level) => {
+      place = settings.find(setting) else panic("it's one of the study's")
+      count = heard[2 * place + if level == "70.0" { 1 } else { 0 }]
+      if count == no_answer { none } else { key_words[..count].join(" ") }
+    })
+  }
+
+  "/studies/{study}"
+}
+
+fn closed_study(ada: TestClient, settings: List<Text>, listeners: [(Text, Heard)]) -> Text {
+  study = run_study(ada, settings, listeners)
+  expect ada.post("{study}/close", "").status() == 200
+  study
+}
+
+// Each listener's name and count of answers, and for each setting its threshold or why it has none.
+fn thresholds_in(page: scenarios.Reply) -> List<Text> {
+  json.decode<Listing<ListenerThresholds>>(page.body).items.map(item => {
+    found = item.settings.map(each => match (each.threshold_db, each.reason) {
+      (some(level), none) => "{level}"
+      (none, some(reason)) => "{reason}"
+      else => panic("it has a threshold or a reason")
+    })
+
+    "{item.name} {item.answered} {found.join(" ")}"
+  })
+}
+
+test "listeners' thresholds are only for researchers, once the study has closed" {
+  with_server(() => {
+    ada = admin()
+    study = run_study(ada, ["off", "on"], six_listeners)
+    part = "thresholds"
+    for status in [409, 200] {
+      statuses = [ada, log_in("ann"), anonymous()].map(it => it.get("{study}/{part}").status())
+      expect statuses == [status, 403, 401]
+      expect ada.get("/studies/unknown/{part}").status() == 404
+      expect ada.post("{study}/close", "").status() == 200
+    }
+  })
+}
+
+test "each listener's thresholds come from their own answers" {
+  with_server(() => {
+    ada = admin()
+    study = closed_study(ada, ["off", "on"], six_listeners)
+    all = ada.get("{study}/thresholds")
+    expect thresholds_in(all).sorted() == [
+      "ann 4 63.3 66.7",
+      "bob 4 65.0 66.7",
+      "cat 4 63.3 65.0",
+      "dan 4 65.0 66.7",
+      "eve 4 65.0 never_below_half",
+      "fay 3 never_below_half 65.0",
+    ]
+
+    fay = thresholds_in(all).find_where(it => it.starts_with("fay")) else panic("she's listed")
+    expect all.json_at("items.{fay}.settings.0")
+      == `{"setting":"off","status":"out_of_range",`
+        + `"threshold_db":null,"reason":"never_below_half","irregular":false,"levels":[`
+        + `{"noise_db":60.0,"key_words_heard":4,"key_words":4},`
+        + `{"noise_db":70.0,"key_words_heard":0,"key_words":0}]}`
+
+    results = ada.get("{study}/results")
+    expect results.json_at("settings.0.threshold_db") == "64.5"
+    expect results.json_at("settings.1.threshold_db") == "66.5"
+  })
+}
+
+test "thresholds are ordered and paged like the study's list of listeners" {
+  with_server(() => {
+    ada = admin()
+    study = closed_study(ada, ["off", "on"], six_listeners.reversed())
+    var from = ""
+    for size in [4, 2] {
+      page = ada.get("{study}/thresholds?limit=4&from={from}")
+      listed = ada.get("{study}/listeners?limit=4&from={from}")
+      expect page.int_at("items.size") == size and page.json_at("next") == listed.json_at("next")
+      for at in 0..size {
+        expect page.text_at("items.{at}.name") == listed.text_at("items.{at}.name")
+      }
+
+      if size == 4 { from = page.text_at("next") } else { expect page.json_at("next") == "null" }
+    }
+  })
+}
+
+test "a study that nobody joined lists no thresholds" {
+  with_server(() => {
+    ada = admin()
+    study = closed_study(ada, ["off", "on"], [])
+    expect ada.get("{study}/thresholds").body == `{"items":[],"next":null}`
   })
 }

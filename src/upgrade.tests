@@ -6,9 +6,11 @@
 //   don´t like tom´s dog" for "They don't like Tom's dog.", and "Sam´s grey hat won´t fit." just as
 //   it's written. That one's key words are Sam, grey and won, and grey may be spelled gray.
 // - The bank also has "Pat´s kite won´t fly.", with the key words Pat, kite and fly.
+import json
 import server/scenarios { TestClient, as_user, power_loss, start }
 import ./main
-import ./report { MarkedAnswer }
+import ./paging { Listing }
+import ./report { ListenerThresholds, MarkedAnswer }
 import ./scenes {
   add_sentence, admin, marked_answers, log_in, score, start_with_admin, try_answers, try_login,
   try_to_manage,
@@ -70,6 +72,26 @@ test "a study that was open at the upgrade takes ´ as an apostrophe" {
 
     expect ada.get("/studies/{study}/results").json_at("confusions") == "[]"
     expect_old_replies(ada)
+  })
+}
+
+// A listener's key words heard, and their total, over the study's one setting.
+fn own_score(researcher: TestClient, study: Str, at: Size) -> Text {
+  page =
+    json.decode<Listing<ListenerThresholds>>(researcher.get("/studies/{study}/thresholds").body)
+  levels = page.items[at].settings[0].levels
+  "{levels.sum(point => Int(point.heard))} of {levels.sum(point => Int(point.total))}"
+}
+
+test "listeners' thresholds go by the marking that their study closed under" {
+  with_old_data(() => {
+    ada = admin()
+    was_open = ada.get("/studies").text_at("items.1.id")
+    expect ada.post("/studies/{was_open}/close", "").status() == 200
+    for at in 0..2 {
+      expect own_score(ada, closed_study(ada), at) == "5 of 7"
+      expect own_score(ada, was_open, at) == "7 of 7"
+    }
   })
 }
 
