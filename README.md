@@ -51,6 +51,7 @@ call $ada /studies/$study/results
 | Researcher | `POST /studies/:id/close` | Ends the study for good |
 | Researcher | `GET /studies/:id/results`, `GET /studies/:id/listeners/:name/answers` | After closing: the results, and one listener's marked answers |
 | Researcher | `GET /studies/:id/thresholds` | After closing: each listener's `name`, how many they `answered`, and the results' `settings` from their answers alone. It's ordered and paged like the study's listeners |
+| Researcher | `GET /studies/:id/comparison?baseline=` | After closing: compares each other setting with this one. `without=NAME`, which may be repeated, leaves a listener out of this reply |
 | Admin | `POST /researchers`, `DELETE /researchers/:name` | Appoints the member with this `name`, or dismisses a researcher or an earlier admin. The admin is a researcher too |
 | Admin | `POST /password-resets` | Gives the member with this `name` a new `password` |
 

@@ -154,7 +154,7 @@ test "until closing, not even the admin can tell what was typed" {
         () => send_answer(ann, study, 2, ""),
       )
       for outsider in [ada, bob] { try_changes(outsider, sentences[0]) }
-      parts = ["results", "listeners/ann/answers", "thresholds"]
+      parts = ["results", "listeners/ann/answers", "thresholds", "comparison?baseline=off"]
       worlds.also_get(parts.map(part => "/studies/{study}/{part}"))
     },
     except: ["POST /studies/:id/close"],

@@ -7,6 +7,7 @@ import error
 import format
 import json { Json }
 import ./alignment
+import ./comparison { Entry, Listener }
 import ./design { Design }
 import ./easiness { Lead }
 import ./paging { Listing, Wanted }
@@ -183,4 +184,35 @@ pub fn thresholds(state: State, study_id: Str, wanted: Wanted) -> Listing<Listen
   })
 
   Listing { items, next: page.next }
+}
+
+pub data Comparisons is Json { baseline: Text, listeners: Int, comparisons: List<Entry> }
+
+// `without` has the id of each member who's left out, or none for a name that nobody has.
+pub fn comparisons(state: State, study_id: Str, baseline: Str, without: [Text?]) -> Comparisons {
+  broken = seal.break_seal(state, study_id)
+  settings = state.study(study_id).design.settings
+  base = settings.find_where(setting => setting == baseline)
+    else fail error.bad_request("the baseline has to be one of the study's settings")
+
+  var excluded = Set<Text>()
+  for member in without {
+    if member is some(id) and state.enrollments.has((study_id, id)) {
+      excluded.add(id)
+    } else {
+      fail error.bad_request("a name in `without` isn't enrolled in the study")
+    }
+  }
+
+  listeners = state.listeners_in(study_id).map(id => Listener {
+    is_excluded: excluded.has(id),
+    settings: own_settings(state, broken, id),
+  })
+
+  var entries = List<Entry>()
+  for at, name in settings {
+    if at != base { entries.push(comparison.compare(listeners, base, at, name)) }
+  }
+
+  Comparisons { baseline, listeners: listeners.size, comparisons: entries }
 }

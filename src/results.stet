@@ -3,7 +3,7 @@ import error
 import server/http { Request, Staff }
 import server/verbs { Verbs }
 import ./paging { Listing, Wanted }
-import ./report { Answers, ListenerThresholds, Results }
+import ./report { Answers, Comparisons, ListenerThresholds, Results }
 import ./state { database }
 
 // The largest study can need more than a request usually gets. report.tests tries the worst cases.
@@ -16,6 +16,7 @@ pub fn add_routes(edit router: http.Router<Text>) {
   router.with(http.Options { cpu: 60s, memory: max_memory, time_limit: 120s }, group => {
     group.read("GET /studies/:id/results", show_results)
     group.read("GET /studies/:id/thresholds", list_thresholds)
+    group.read("GET /studies/:id/comparison", show_comparison)
   })
 }
 
@@ -35,4 +36,14 @@ fn list_thresholds(
   wanted: Wanted,
 ) -> Listing<ListenerThresholds> {
   database.read(request, state => report.thresholds(state, id, wanted))
+}
+
+// No setting's name is empty, so a missing baseline is refused as an unknown one is, once the study
+// is known to have closed.
+data Compared is http.Query { baseline: Text = "", without: List<Text> = [] }
+
+fn show_comparison(_: Staff<Text>, request: Request, id: Str, asked: Compared) -> Comparisons {
+  members = database.members()
+  without = asked.without.map(name => members.by_name(name)?.id)
+  database.read(request, state => report.comparisons(state, id, asked.baseline, without))
 }

@@ -229,11 +229,11 @@ fn thresholds_in(page: scenarios.Reply) -> List<Text> {
   })
 }
 
-test "listeners' thresholds are only for researchers, once the study has closed" {
+test "thresholds and comparisons are only for researchers, once the study has closed" {
   with_server(() => {
     ada = admin()
     study = run_study(ada, ["off", "on"], six_listeners)
-    part = "thresholds"
+    part = each("thresholds", "comparison?baseline=off")
     for status in [409, 200] {
       statuses = [ada, log_in("ann"), anonymous()].map(it => it.get("{study}/{part}").status())
       expect statuses == [status, 403, 401]
@@ -288,10 +288,141 @@ test "thresholds are ordered and paged like the study's list of listeners" {
   })
 }
 
-test "a study that nobody joined lists no thresholds" {
+test "a study that nobody joined lists no thresholds, and has too few pairs" {
   with_server(() => {
     ada = admin()
     study = closed_study(ada, ["off", "on"], [])
     expect ada.get("{study}/thresholds").body == `{"items":[],"next":null}`
+    expect compared(ada, study, "baseline=off") == ["on: 0 0 0 0, null null null, too_few_pairs"]
+  })
+}
+
+// Each entry's setting, its four counts, its three figures and its verdict.
+fn compared(ada: TestClient, study: Str, query: Str) -> List<Text> {
+  reply = ada.get("{study}/comparison?{query}")
+  List.filled_by(reply.int_at("comparisons.size"), at => {
+    entry = "comparisons.{at}"
+    counts =
+      ["excluded", "incomplete", "out_of_range", "pairs"].map(it => reply.json_at("{entry}.{it}"))
+    figures = ["benefit_db", "low_db", "high_db"].map(it => reply.json_at("{entry}.{it}"))
+    (setting, verdict) = (reply.text_at("{entry}.setting"), reply.text_at("{entry}.verdict"))
+    "{setting}: {counts.join(" ")}, {figures.join(" ")}, {verdict}"
+  })
+}
+
+test "a comparison pairs each listener's thresholds, either way round and after a restart" {
+  with_server(() => {
+    ada = admin()
+    study = closed_study(ada, ["off", "on"], six_listeners)
+    for _ in 0..2 {
+      expect ada.get("{study}/comparison?baseline=off").body
+        == `{"baseline":"off","listeners":6,"comparisons":[{"setting":"on",`
+          + `"excluded":0,"incomplete":1,"out_of_range":1,"pairs":4,`
+          + `"benefit_db":2.1,"low_db":0.8,"high_db":3.5,"verdict":"better"}]}`
+      expect compared(ada, study, "baseline=on") == ["off: 0 1 1 4, -2.1 -3.5 -0.8, worse"]
+      power_loss()
+      start([])
+    }
+  })
+}
+
+test "listeners can be left out of one reply" {
+  with_server(() => {
+    ada = admin()
+    study = closed_study(ada, ["off", "on"], six_listeners)
+    for without in ["without=dan", "without=Dan&without=dan"] {
+      expect compared(ada, study, "baseline=off&{without}")
+        == ["on: 1 1 1 3, 2.3 -0.2 4.7, unclear"]
+    }
+
+    expect compared(ada, study, "baseline=off&without=cat&without=dan&without=fay")
+      == ["on: 3 0 1 2, null null null, too_few_pairs"]
+    expect compared(ada, study, "baseline=off") == ["on: 0 1 1 4, 2.1 0.8 3.5, better"]
+
+    // Someone who has since been appointed and dismissed still counts, and can still be left out.
+    expect ada.post("/researchers", `{"name": "dan"}`).status() == 204
+    expect ada.delete("/researchers/dan").status() == 204
+    expect compared(ada, study, "baseline=off") == ["on: 0 1 1 4, 2.1 0.8 3.5, better"]
+    expect compared(ada, study, "baseline=off&without=DAN")
+      == ["on: 1 1 1 3, 2.3 -0.2 4.7, unclear"]
+  })
+}
+
+test "a comparison needs one of the study's settings, and only leaves out its listeners" {
+  with_server(() => {
+    (ada, _) = (admin(), sign_up("gus"))
+    study = run_study(ada, ["off", "on"], six_listeners[..1])
+    other = add_study(ada, add_sentences(ada, "blue", 4)).text_at("id")
+    expect enroll_in(ada, other, "gus").status() == 201
+    baselines = ["", "?baseline=", "?baseline=loud", "?baseline=OFF"]
+    names = ["nobody", "gus", "ada", "", "ann&without=gus", "ann&without="]
+    wrong = baselines.map(it => Text(it)) + names.map(name => "?baseline=off&without={name}")
+    for status in [409, 400] {
+      for query in wrong {
+        expect (query, ada.get("{study}/comparison{query}").status()) == (query, status)
+        expect ada.get("/studies/unknown/comparison{query}").status() == 404
+      }
+
+      expect ada.post("{study}/close", "").status() == 200
+    }
+  })
+}
+
+test "a study with one setting has nothing to compare" {
+  with_server(() => {
+    ada = admin()
+    study = closed_study(ada, ["on"], [("ann", [4, 0])])
+    expect ada.get("{study}/comparison?baseline=on").body
+      == `{"baseline":"on","listeners":1,"comparisons":[]}`
+  })
+}
+
+// These listeners are named after the group, and numbered from 0.
+fn alike(group: Str, count: Size, heard: Heard) -> List<(Text, Heard)> {
+  List.filled_by(count, at => ("{group}{at}", heard))
+}
+
+test "a benefit that ties is rounded away from zero" {
+  with_server(() => {
+    ada = admin()
+    listeners = alike("bob", 2, [4, 0, 4, 1]) + alike("gus", 2, [4, 0, 4, 0])
+    study = closed_study(ada, ["off", "on"], listeners)
+    expect compared(ada, study, "baseline=off") == ["on: 0 0 0 4, 0.9 -0.7 2.4, unclear"]
+    expect compared(ada, study, "baseline=on") == ["off: 0 0 0 4, -0.9 -2.4 0.7, unclear"]
+  })
+}
+
+test "there's no benefit when more listeners are out of range than paired" {
+  with_server(() => {
+    ada = admin()
+    listeners = alike("bob", 3, [4, 0, 4, 1]) + alike("eve", 4, [4, 0, 4, 2])
+    study = closed_study(ada, ["off", "on"], listeners)
+    expect compared(ada, study, "baseline=off")
+      == ["on: 0 0 4 3, null null null, mostly_out_of_range"]
+    expect compared(ada, study, "baseline=off&without=eve0") == ["on: 1 0 3 3, 1.7 1.7 1.7, better"]
+  })
+}
+
+test "each other setting is compared in the study's order, with its own pairs" {
+  with_server(() => {
+    ada = admin()
+    listeners = alike("ann", 3, [4, 0, 4, 1, 3, 0]) + alike("bob", 1, [4, 0, 4, 1, 3, no_answer])
+    study = closed_study(ada, ["off", "mild & fast", "strong"], listeners)
+    expect compared(ada, study, "baseline=off")
+      == ["mild & fast: 0 0 0 4, 1.7 1.7 1.7, better", "strong: 0 1 0 3, -1.7 -1.7 -1.7, worse"]
+    expect compared(ada, study, "baseline=mild%20%26%20fast")
+      == ["off: 0 0 0 4, -1.7 -1.7 -1.7, worse", "strong: 0 1 0 3, -3.4 -3.4 -3.4, worse"]
+  })
+}
+
+test "any setting's name can be the baseline" {
+  with_server(() => {
+    ada = admin()
+    settings: List<Text> = ["on", "ON", " on ", " ", "+6,3", "100%", "a\nb", "a\u{0}b", "störung"]
+    study = closed_study(ada, settings, [])
+    for setting in settings {
+      expect ada.get("{study}/comparison?baseline={setting.percent_encode()}").text_at("baseline")
+        == setting
+    }
   })
 }
