@@ -249,3 +249,40 @@ test "the largest study is reported in a request's memory when folding doubles i
   state = largest_study(1, number => "{letters[number % 7]}".repeat(4))
   expect confusions_within_memory(state).size == 7
 }
+
+// Each hears all of a sentence at 60 dB and none at 70 dB, except that three in four hear one of
+// its four key words there with the setting on. So they gain 1.7 dB, and the rest gain nothing.
+fn study_of_most_listeners() -> State {
+  var state = State {}
+  design = Design(["off", "on"], [60, 70], 1)
+  study = Study { title: "Widest", design, is_closed: true, closed_under: editions.current }
+  state.studies.insert("study", study)
+  sentence = Sentence("Big red fox ran", "a.wav", ["big", "red", "fox", "ran"], Map())
+  for at in 0..4 { state.pools.insert(("study", "{at}"), sentence) }
+  for number in 0..max_trials_per_study / 4 {
+    listener = "{number}"
+    state.enrollments.insert(("study", listener), Enrollment { name: listener })
+    typed: [Str] = [sentence.text, sentence.text, "", if number % 4 > 0 { "fox" } else { "" }]
+    for at, text in typed {
+      trial = Trial { study: "study", position: at + 1, condition: at }
+      state.trials.insert((listener, "{at}"), trial)
+      state.answers.insert(("study", listener, "{at}"), Private("study", Answer { typed: text }))
+    }
+  }
+
+  state
+}
+
+test "25,000 listeners are compared in a request's memory" {
+  set_time_limit(120s)
+  state = study_of_most_listeners()
+  without = List.filled_by<Text?>(1_000, number => "{number}")
+  reported = tasks.isolated(tasks.Limits { memory: routes.max_memory }, () => {
+    comparisons(state, "study", "off", without)
+  })
+
+  expect json.encode(reported)
+    == `{"baseline":"off","listeners":25000,"comparisons":[{"setting":"on",`
+      + `"excluded":1000,"incomplete":0,"out_of_range":0,"pairs":24000,`
+      + `"benefit_db":1.3,"low_db":1.3,"high_db":1.3,"verdict":"better"}]}`
+}

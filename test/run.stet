@@ -1,5 +1,5 @@
 // Runs the largest study that the limits allow through the built server, with the longest sentences
-// and answers, and checks that its results survive a kill.
+// and answers, and checks what it reports after a kill.
 //
 // It's run in an empty folder, with the program's path in PROGRAM, a free port in PORT, and its
 // address in URL.
@@ -20,6 +20,10 @@ data Trial is Json { position: Int, setting: Text, noise_db: F64 }
 data Playlist is Json { trials: List<Trial> }
 data SettingResult is Json { setting: Text, threshold_db: F64? }
 data Results is Json { answers: Int, settings: List<SettingResult> }
+data Thresholds is Json { answered: Int, settings: List<SettingResult> }
+data Page is Json { items: List<Thresholds> }
+data Entry is Json { pairs: Int, benefit_db: F64? }
+data Comparisons is Json { comparisons: List<Entry> }
 
 // Starts the server, and waits until it says that it's ready.
 fn start() -> exec.Child {
@@ -129,5 +133,16 @@ fn main() {
   expected =
     List.filled_by(20, at => SettingResult { setting: "{at}", threshold_db: F64(at) + 0.5 })
   if results.settings != expected { panic("a threshold is wrong") }
+
+  page = timed("the thresholds", () => ada.get_json<Page>("/studies/{study}/thresholds?limit=1000"))
+  own = Thresholds { answered: playlist_size, settings: expected }
+  if page.items != List.filled(listener_count, own) { panic("a listener's threshold is wrong") }
+
+  compared = timed("the comparison", () => {
+    ada.get_json<Comparisons>("/studies/{study}/comparison?baseline=0&without=listener7")
+  })
+
+  benefits = List.filled_by(19, at => Entry { pairs: listener_count - 1, benefit_db: F64(at + 1) })
+  if compared.comparisons != benefits { panic("a benefit is wrong") }
   if exec.stop(server, :term, 10s) is not :exited(0) { panic("the server didn't stop cleanly") }
 }
