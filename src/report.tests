@@ -20,6 +20,8 @@ data Record {
   digests: List<Text>,
   characters: List<Text>,
   broken_sentences: Text,
+  thresholds: Text,
+  comparisons: Text,
 }
 
 const first_large: [u8] = embed "recorded/first/large.json"
@@ -33,6 +35,8 @@ fn record_of(edition: Edition) -> Record {
     digests: lines_of(first_digests),
     characters: lines_of(first_characters),
     broken_sentences: "82dc208bf93604b9",
+    thresholds: "20810f29a58671d5",
+    comparisons: "8a2bc6c292fbe7f8",
   }
 
   match edition {
@@ -153,6 +157,25 @@ fn all_thresholds(state: State) -> List<ListenerThresholds> {
   page = thresholds(state, "study", Wanted { limit: 1_000 })
   expect page.next is none
   page.items
+}
+
+// Each setting is the baseline in turn.
+fn all_comparisons(state: State) -> List<Comparisons> {
+  state.study("study").design.settings.map(baseline => comparisons(state, "study", baseline, []))
+}
+
+test "listeners' thresholds and comparisons are reported as they first were" {
+  set_time_limit(120s)
+  edition = each(Edition.all)
+  var listed = "", compared = ""
+  for seed in u64(0)..=1_000 {
+    state = only_study(if seed == 0 { made_up.large } else { made_up.small(seed) }, seed, edition)
+    listed.add(json.encode(all_thresholds(state)))
+    compared.add(json.encode(all_comparisons(state)))
+  }
+
+  expect (digest(listed), digest(compared))
+    == (record_of(edition).thresholds, record_of(edition).comparisons)
 }
 
 test "the listeners' key words add up to the results', beside another study of theirs" (
