@@ -1,4 +1,6 @@
 // Compares a setting with a baseline, by each listener's own thresholds under the two.
+part comparison_spec
+
 import json { Json }
 import ./benefit { Benefit, Gains }
 import ./design { Decibels }
@@ -27,16 +29,10 @@ pub Entry is Json { writes_null = true }
 
 // `baseline` and `setting` are places in the study's list of settings, and `name` is the latter's.
 pub fn compare(listeners: [Listener], baseline: Size, setting: Size, name: Str) -> Entry {
-  var excluded = 0, incomplete = 0, out_of_range = 0, gains = Gains {}
-  for listener in listeners {
-    match standing(listener, baseline, setting) {
-      :excluded => excluded += 1
-      :incomplete => incomplete += 1
-      :out_of_range => out_of_range += 1
-      :pair(gain) => gains.add(gain)
-    }
-  }
+  claim result.setting == name and is_entry_for(listeners, baseline, setting, result)
+  claim result.excluded + result.incomplete + result.out_of_range + result.pairs == listeners.size
 
+  Counts { excluded, incomplete, out_of_range, gains } = count(listeners, baseline, setting)
   counted = Entry {
     setting: name,
     excluded,
@@ -51,6 +47,31 @@ pub fn compare(listeners: [Listener], baseline: Size, setting: Size, name: Str) 
   Benefit { mean, low, high } = benefit.estimate(gains)
   verdict: Verdict = if low > 0 { :better } else if high < 0 { :worse } else { :unclear }
   Entry { ..counted, benefit_db: mean, low_db: low, high_db: high, verdict }
+}
+
+data Counts {
+  excluded: Int = 0,
+  incomplete: Int = 0,
+  out_of_range: Int = 0,
+  gains: Gains = Gains {},
+}
+
+fn count(listeners: [Listener], baseline: Size, setting: Size) -> Counts {
+  claim are_counts_of(listeners, baseline, setting, result)
+
+  var counts = Counts {}
+  for done, listener in listeners {
+    invariant are_counts_of(listeners[..done], baseline, setting, counts)
+
+    match standing(listener, baseline, setting) {
+      :excluded => counts.excluded += 1
+      :incomplete => counts.incomplete += 1
+      :out_of_range => counts.out_of_range += 1
+      :pair(gain) => counts.gains.add(gain)
+    }
+  }
+
+  counts
 }
 
 type Standing = excluded | incomplete | out_of_range | pair(gain: Decibels)
