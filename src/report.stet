@@ -8,7 +8,7 @@ import format
 import json { Json }
 import ./alignment
 import ./comparison { Entry, Listener }
-import ./design { Design }
+import ./design { Design, Setting }
 import ./easiness { Lead }
 import ./paging { Listing, Wanted }
 import ./scoring { Mark }
@@ -162,16 +162,33 @@ pub fn results(state: State, study_id: Str) -> Results {
 }
 
 // The results' `settings`, from one listener's answers alone.
-fn own_settings(state: State, broken: BrokenSeal, listener_id: Text) -> List<SettingResult> {
-  claim if succeeds { reports_each_setting(state, broken, [listener_id], result) }
+fn own_settings(
+  state: State,
+  broken: BrokenSeal,
+  design: Design,
+  listener_id: Text,
+) -> List<SettingResult> {
+  proved require state.studies.row(broken.study_id())?.design == design
+  claim reports_each_setting(state, broken, [listener_id], result)
 
-  add_up(state, broken, state.study(broken.study_id()).design, [listener_id]).settings()
+  add_up(state, broken, design, [listener_id]).settings()
 }
 
 pub data ListenerThresholds is Json { name: Text, answered: Int, settings: List<SettingResult> }
 
 pub fn thresholds(state: State, study_id: Str, wanted: Wanted) -> Listing<ListenerThresholds> {
+  claim succeeds == (state.studies.row(study_id) is some(study) and study.is_closed)
+  claim if succeeds {
+    every item in result.items {
+      any id: Text {
+        state.enrollments.row((study_id, id))?.name == item.name
+          and reports_each_setting(state, seal.break_seal(state, study_id), [id], item.settings)
+      }
+    }
+  }
+
   broken = seal.break_seal(state, study_id)
+  design = state.study(study_id).design
 
   // The items are made afterwards, since large ones would end a page sooner than in the study's
   // list of listeners.
@@ -180,8 +197,14 @@ pub fn thresholds(state: State, study_id: Str, wanted: Wanted) -> Listing<Listen
   items = page.items.map(((listener_id, name)) => ListenerThresholds {
     name,
     answered: state.answers.count_under((study_id, listener_id)),
-    settings: own_settings(state, broken, listener_id),
+    settings: own_settings(state, broken, design, listener_id),
   })
+
+  prove every (id, name) in page.items { state.enrollments.row((study_id, id))?.name == name }
+  prove every at, item in items {
+    item.name == page.items[at].1
+      and reports_each_setting(state, broken, [page.items[at].0], item.settings)
+  }
 
   Listing { items, next: page.next }
 }
@@ -190,29 +213,55 @@ pub data Comparisons is Json { baseline: Text, listeners: Int, comparisons: List
 
 // `without` has the id of each member who's left out, or none for a name that nobody has.
 pub fn comparisons(state: State, study_id: Str, baseline: Str, without: [Text?]) -> Comparisons {
-  broken = seal.break_seal(state, study_id)
-  settings = state.study(study_id).design.settings
-  base = settings.find_where(setting => setting == baseline)
-    else fail error.bad_request("the baseline has to be one of the study's settings")
-
-  var excluded = Set<Text>()
-  for member in without {
-    if member is some(id) and state.enrollments.has((study_id, id)) {
-      excluded.add(id)
-    } else {
-      fail error.bad_request("a name in `without` isn't enrolled in the study")
-    }
+  claim succeeds == can_be_compared(state, study_id, baseline, without)
+  claim if succeeds {
+    compares_each_setting(
+      state.study(study_id).design.settings,
+      baseline,
+      listeners_to_compare(
+        state,
+        seal.break_seal(state, study_id),
+        state.study(study_id).design,
+        without,
+      ),
+      result,
+    )
   }
 
-  listeners = state.listeners_in(study_id).map(id => Listener {
-    is_excluded: excluded.has(id),
-    settings: own_settings(state, broken, id),
+  broken = seal.break_seal(state, study_id)
+  design = state.study(study_id).design
+  base = design.settings.find_where(setting => setting == baseline)
+    else fail error.bad_request("the baseline has to be one of the study's settings")
+  error.check(
+    without.all(member => member is some(id) and state.enrollments.has((study_id, id))),
+    "a name in `without` isn't enrolled in the study",
+  )
+
+  listeners = listeners_to_compare(state, broken, design, without)
+  entries = List.filled_by(design.settings.size - 1, at => {
+    other = if at < base { at } else { at + 1 }
+    comparison.compare(listeners, base, other, design.settings[other])
   })
 
-  var entries = List<Entry>()
-  for at, name in settings {
-    if at != base { entries.push(comparison.compare(listeners, base, at, name)) }
+  Comparisons { baseline, listeners: listeners.size, comparisons: entries }
+}
+
+fn listeners_to_compare(
+  state: State,
+  broken: BrokenSeal,
+  design: Design,
+  without: [Text?],
+) -> List<Listener> {
+  proved require state.studies.row(broken.study_id())?.design == design
+  claim result.size == state.listeners_in(broken.study_id()).size
+  claim every at, id in state.listeners_in(broken.study_id()) {
+    result[at].is_excluded == without.has(id)
+      and reports_each_setting(state, broken, [id], result[at].settings)
   }
 
-  Comparisons { baseline, listeners: listeners.size, comparisons: entries }
+  excluded = Set.of(without)
+  state.listeners_in(broken.study_id()).map(id => Listener {
+    is_excluded: excluded.has(some(id)),
+    settings: own_settings(state, broken, design, id),
+  })
 }

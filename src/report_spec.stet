@@ -24,6 +24,52 @@ pub spec fn reports_each_setting(
   }
 }
 
+// Whatever has each listener's own counts adds up to whatever has everyone's.
+pub proof fn listeners_add_up_to_results(
+  state: State,
+  broken: BrokenSeal,
+  listeners: [Text],
+  own: [List<SettingResult>],
+  pooled: [SettingResult],
+  setting: Size,
+  level: Size,
+) {
+  require reports_each_setting(state, broken, listeners, pooled)
+  require own.size == listeners.size
+  require every at, id in listeners { reports_each_setting(state, broken, [id], own[at]) }
+  require setting < pooled.size and level < pooled[setting].levels.size
+  claim own.sum(each => each.get(setting)?.levels.get(level)?.heard else 0)
+    == pooled[setting].levels[level].heard
+  claim own.sum(each => each.get(setting)?.levels.get(level)?.total else 0)
+    == pooled[setting].levels[level].total
+}
+
+spec fn can_be_compared(state: State, study_id: Str, baseline: Str, without: [Text?]) -> Bool {
+  study = state.studies.row(study_id) else return false
+  study.is_closed
+    and (any setting in study.design.settings { setting == baseline })
+    and every member in without {
+      member is some(id) and state.enrollments.row((study_id, id)) is not none
+    }
+}
+
+// Each setting but the baseline has its entry, in the study's order.
+spec fn compares_each_setting(
+  settings: [Setting],
+  baseline: Str,
+  listeners: [Listener],
+  reported: Comparisons,
+) -> Bool {
+  base = settings.find_where(setting => setting == baseline) else return false
+  reported.baseline == baseline
+    and reported.listeners == listeners.size
+    and reported.comparisons.size == settings.size - 1
+    and every at, entry in reported.comparisons {
+      other = if at < base { at } else { at + 1 }
+      entry == comparison.compare(listeners, base, other, settings[other])
+    }
+}
+
 // The key words that a listener's answers in one condition earn.
 spec fn heard_by(state: State, broken: BrokenSeal, listener_id: Str, condition: Int) -> Int {
   state.playlist(broken.study_id(), listener_id)
