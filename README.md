@@ -2,7 +2,8 @@
 
 An HTTP service that compares noise reduction settings. It deals each listener a balanced playlist,
 and keeps what they type under seal. Once a study has closed, it reports the noise level at which
-each setting let half of the key words through. The institute keeps and plays the audio.
+each setting let half of the key words through, and whether a gap between two settings is more than
+chance. The institute keeps and plays the audio.
 
 ## Running it
 
@@ -106,6 +107,55 @@ A study keeps the marking and the statistics that it closed under. So in one tha
 - **`easy_sentences`** has those with at least three answers that were heard better than the other
   sentences at the same settings and levels, by at least 20 percentage points and two standard errors.
 
+## Reading a comparison
+
+A gap between two of the results' thresholds may be chance. A comparison says whether it's more, by
+setting each listener's own thresholds side by side. In a study of six, with the settings off and on:
+
+```sh
+call $ada "/studies/$study/comparison?baseline=off"
+```
+```json
+{"baseline": "off", "listeners": 6, "comparisons": [
+  {"setting": "on", "excluded": 0, "incomplete": 1, "out_of_range": 1, "pairs": 4,
+   "benefit_db": 2.1, "low_db": 0.8, "high_db": 3.5, "verdict": "better"}]}
+```
+
+Four listeners could be compared, and on average they understood half through 2.1 dB more noise with
+the setting on. The true benefit is likely to be from 0.8 to 3.5 dB. All of that is above 0, so the
+setting is `better`.
+
+There's an entry for each other setting, and each listener is counted in the first of these that fits:
+
+- **`excluded`**: they're named in `without`, as in `&without=dan&without=fay`. Names ignore case. The
+  request's address and headers have to fit in 32 KB, which is about 2,000 short names.
+- **`incomplete`**: they gave no answer at some level of either setting. An empty answer is an answer.
+- **`out_of_range`**: they have no threshold under the baseline, or none under the setting.
+- **`pairs`**: everyone else, even if a threshold is irregular.
+
+A pair's gain is their threshold under the setting minus their threshold under the baseline, as
+`/thresholds` lists them. `benefit_db` is the mean gain, and `low_db` to `high_db` is its 95%
+interval, by Student's t. Each is rounded to a tenth, and a tie goes away from zero. The `verdict` is
+the first of these that fits, and with either of the first two, the three figures are null:
+
+| Verdict | When |
+|-|-|
+| `mostly_out_of_range` | `out_of_range` is greater than `pairs`, so those who remain would mislead |
+| `too_few_pairs` | There are fewer than three pairs |
+| `better` | `low_db`, as shown, is above 0 |
+| `worse` | `high_db`, as shown, is below 0 |
+| `unclear` | Otherwise |
+
+- **The benefit can differ from the gap between the results' thresholds.** Those pool everyone's
+  answers, and this averages only the pairs' own thresholds. Here the results give 64.5 and 66.5.
+- **Losing listeners as out of range tends to shrink the benefit,** since those whom a setting helps
+  most are the likeliest to stay above half at the loudest level.
+- **`unclear` doesn't mean equal.** The settings may differ by as much as either end of the interval.
+- **Intervals aren't widened for comparing many settings.** About one in twenty that make no
+  difference will come out `better` or `worse` by chance.
+
+A missing or unknown baseline gets 400, and so does a name that isn't enrolled in the study.
+
 ## What's proved, and what's tested
 
 The numbers are those of the rules in NOTES.md. The proofs take the server library's storage and
@@ -148,13 +198,27 @@ sign-in on trust, and don't rule out a request that ends in a 500.
    edition, and has its answers split by it. That an edition reports the same on a later release is
    only tested. Each has to match, byte for byte, what it first reported of a messy study of 4,800
    trials, of 2,000 small ones and of sentences stored in pieces, and the words that it first made of
-   every Unicode character. That also catches a toolchain with newer Unicode tables. The server is
-   tested on an earlier release's data folder too.
+   every Unicode character. That also catches a toolchain with newer Unicode tables. Listeners'
+   thresholds and comparisons have a record of their own, of the messy study and 1,000 small ones. The
+   server is tested on an earlier release's data folder too.
 8. **Apostrophes.** Only tested, with every combination of the six, and with any of them anywhere in
    generated text.
 9. **Passwords and admins.** Proved: the role that's worked out for a new admin is above all those
    that it's compared with. Only tested: that it's compared with every member's, who may manage whom,
    and that replaced passwords, their tokens and dismissed admins stay out after a restart.
+10. **Comparisons.** Proved: a closed study is compared unless the baseline or a listener to leave out
+    isn't its own. Every enrolled listener is counted once, under the right heading, by the thresholds
+    that their own answers call for. A level counts as unanswered there when it has no key words. The
+    benefit is the pairs' mean gain, rightly rounded, and the verdict follows from the counts and the
+    interval. Anyone who isn't a pair can only keep the three figures from being shown. Only tested:
+    the interval's ends, apart from their being on either side of the benefit, Student's t, and
+    finding listeners by their names.
+11. **Mirror image.** Proved: swapping the two settings keeps the four counts, negates the benefit,
+    negates and swaps the interval's ends, and swaps `better` with `worse`.
+12. **Listeners' thresholds.** Proved: each item is an enrolled listener's, with the counts of their
+    own answers and thresholds as in rule 3, and all the listeners' counts add up to the results'. Only
+    tested: that the pages have each listener just once, in the order of the study's list, and
+    `answered`.
 
 The proofs of the rules about stored data cover every route, and each change is checked against
 those rules as well. They don't look again at rows that were saved before a rule was added. The

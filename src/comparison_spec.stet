@@ -1,4 +1,4 @@
-// What an entry has to be. This shares no helper with the code that it judges.
+// What an entry has to be. The definitions share no helper with the code that they judge.
 part of comparison
 
 // A level has no answer when no key words were counted at it.
