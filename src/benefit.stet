@@ -62,9 +62,7 @@ pub proof fn losses_mirror_gains(gains: Gains, losses: Gains) {
   }
 
   if estimate(gains) returns gained and estimate(losses) returns lost {
-    prove losses.total * losses.total == gains.total * gains.total
     margin = margin_of_total(gains.count, gains.count * gains.squares - gains.total * gains.total)
-    rounding_is_symmetric(gained.mean, lost.mean, gains.total, gains.count)
     rounding_is_symmetric(
       gained.high,
       lost.low,

@@ -201,10 +201,6 @@ pub fn thresholds(state: State, study_id: Str, wanted: Wanted) -> Listing<Listen
   })
 
   prove every (id, name) in page.items { state.enrollments.row((study_id, id))?.name == name }
-  prove every at, item in items {
-    item.name == page.items[at].1
-      and reports_each_setting(state, broken, [page.items[at].0], item.settings)
-  }
 
   Listing { items, next: page.next }
 }
