@@ -1,12 +1,14 @@
 # Notes
 
 ## Open questions about the spec
-None.
+- Should "boykicked" earn both of the key words boy and kicked? The ticket on spaces would let either
+  be earned that way, but SPEC.md says that one typed word earns only one. So it earns one, and that
+  missed space still costs a key word.
 
 ## Rules that must always hold
 1. No listener ever gets the same sentence twice, even in a later study.
 2. One typed word earns credit for only one key word, and only if it's that word or a listed
-   spelling of it.
+   spelling of it, one of the two pieces of a split, or that word run together with its neighbor.
 3. A setting whose results never cross the halfway point is out of range, and has no threshold.
 4. Answers are sealed: nobody can change one, and nobody can read one until its study has closed.
 5. Listeners get no feedback: they never see a sentence, a score or which setting they heard.
@@ -20,6 +22,8 @@ None.
     four counts add up to everyone enrolled.
 11. Swapping the baseline and the setting gives exactly the mirror image, with the same counts.
 12. The listeners' key words add up to those in the results, at each setting and level.
+13. Forgiving a missed or stray space never lowers an answer's score.
+14. An answer that scores the same whether or not spaces are forgiven has exactly the same marks.
 
 ## Other rules
 - A listener is an account. Anyone may sign up, but only a researcher enrolls someone in a study, and
@@ -56,8 +60,16 @@ None.
   variant doesn't keep another sentence out of the bank.
 - Full-width letters are different letters.
 - Extra words cost nothing, up to an answer's 60.
-- Among alignments that credit equally many key words, the one with the most other words right wins.
-  A wrong word is then paired with the spoken word whose beginning and end it shares most of.
+- A key word is also earned by a split, which is two typed words in a row that spell it, or by a typed
+  word that runs it together with the word spoken just before or after. Either word may be in a listed
+  spelling. That holds in every study that hadn't closed before spaces were forgiven.
+- Neither way joins two digits, in any script, or adds or drops an apostrophe inside a word. An
+  apostrophe at a word's end isn't part of it, so "dogs' bone" runs together as "dogsbone".
+- A word that's run together doesn't use up the neighbor, so "boykicked kicked" earns both. Nor does it
+  count as getting the neighbor right. Only key words are earned in these two ways.
+- Among alignments that credit equally many key words, the one with the fewest splits and run-together
+  words wins, and then the one with the most other words right. A wrong word is then paired with the
+  spoken word whose beginning and end it shares most of.
 - Touching half isn't crossing it. A threshold needs a level where more than half was heard, and a
   louder one where less was. Results that only rise through half as the noise grows are out of range.
 - If results fall through half more than once, the quietest fall gives the threshold, and the setting
