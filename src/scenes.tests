@@ -108,3 +108,19 @@ pub fn send_answer(listener: TestClient, study: Str, position: Int, text: Str) -
   body = json.object().put("position", position).put("text", text).finish()
   listener.post("/playlists/{study}/answers", body)
 }
+
+// A closed study's first setting: its key words heard at each level, its threshold, and each
+// listener's own. `study` is its path.
+pub fn summary(researcher: TestClient, study: Str) -> Text {
+  (results, page) = (researcher.get("{study}/results"), researcher.get("{study}/thresholds"))
+  heard = List.filled_by(results.int_at("settings.0.levels.size"), at => {
+    level = "settings.0.levels.{at}"
+    "{results.int_at("{level}.key_words_heard")} of {results.int_at("{level}.key_words")}"
+  })
+
+  own = List.filled_by(page.int_at("items.size"), at => {
+    page.json_at("items.{at}.settings.0.threshold_db")
+  })
+
+  "{heard.join(", ")}, {results.json_at("settings.0.threshold_db")}, and each {own.join(" ")}"
+}

@@ -12,8 +12,8 @@ import ./main
 import ./paging { Listing }
 import ./report { ListenerThresholds, MarkedAnswer }
 import ./scenes {
-  add_sentence, admin, marked_answers, log_in, score, start_with_admin, try_answers, try_login,
-  try_to_manage,
+  add_sentence, admin, marked_answers, log_in, score, start_with_admin, summary, try_answers,
+  try_login, try_to_manage,
 }
 
 with scenarios
@@ -178,5 +178,38 @@ test "each new admin can dismiss an earlier one for good, and not the other way 
     expect try_to_manage(bea, "cy") == [403, 403, 403]
     expect log_in("cy").delete("/researchers/bea").status() == 204
     expect bea.get("/studies").status() == 401
+  })
+}
+
+// A later release wrote this folder, under the second edition, which marked down a stray space. Its
+// first study has closed, and its second is open. Both have four listeners, who gave an empty
+// answer at 70 dB. At 60 dB, two typed "the boy kicked the foot ball", and two "the girl washed the
+// rain coat".
+const second_data = embed "recorded/second/data/"
+
+// What it sent as the closed study's results, Ann's and Bob's marked answers, and the thresholds.
+const second_replies: [u8] = embed "recorded/second/replies.jsonl"
+
+// The built server hashed its passwords, and a scene can't match those. So this adds an admin, and
+// passes her to the scene.
+fn with_second_data(scene: fn(TestClient)) {
+  scenarios.run(main.main, autostart: false, () => {
+    for (name, bytes) in second_data { scenarios.write_file("data/{name}", bytes) }
+    start_with_admin("bea")
+    scene(log_in("bea"))
+  })
+}
+
+test "a study that closed under the second edition still marks down a stray space" {
+  with_second_data(bea => {
+    study = "/studies/{closed_study(bea)}"
+    if each(false, true) { expect bea.post("{study}/close", "").status() == 200 }
+    expect summary(bea, study) == "8 of 12, 0 of 12, 62.5, and each 62.5 62.5 62.5 62.5"
+    expect bea.get("{study}/results").json_at("confusions")
+      == `[{"key_word":"football","typed":"ball","count":2},`
+        + `{"key_word":"raincoat","typed":"coat","count":2}]`
+    for at, part in ["results", "listeners/ann/answers", "listeners/bob/answers", "thresholds"] {
+      expect bea.get("{study}/{part}").body == second_replies.utf8_lossy().lines()[at]
+    }
   })
 }
