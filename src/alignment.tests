@@ -2,7 +2,7 @@ import ./editions
 import ./words
 
 // Shows what became of each word. In `sentence`, key words are in capitals, and variants follow a
-// slash.
+// slash. A slip is shown in square brackets.
 fn outcomes(sentence: Str, answer: Str) -> Text {
   spoken = sentence.words().map(part => {
     spellings = words.split(part, editions.current)
@@ -14,9 +14,11 @@ fn outcomes(sentence: Str, answer: Str) -> Text {
   })
 
   typed = words.split(answer, editions.current)
-  align(spoken, typed)
+  align(spoken, typed, editions.current)
     .map(outcome => match outcome {
       :heard(at) => copy typed[at]
+      :run_together(at) => "[{typed[at]}]"
+      :split(at) => "[{typed[at]} {typed[at + 1]}]"
       :mistaken_for(at) => "({typed[at]})"
       :missed => "-"
     })
@@ -58,7 +60,11 @@ fn most_by_search(spoken: [Spoken], typed: [Name]) -> Int {
   most
 }
 
-test "no other alignment credits more key words" (sentence: List<Spoken>, answer: List<Name>) {
+test "no other alignment credits more key words" (
+  sentence: List<Spoken>,
+  answer: List<Name>,
+  edition: Edition,
+) {
   (spoken, typed) = (sentence.first_items(7), answer.first_items(8))
   marked = spoken.map(word => Word {
     spelling: word.name.name,
@@ -67,9 +73,30 @@ test "no other alignment credits more key words" (sentence: List<Spoken>, answer
   })
 
   var credited = 0
-  for at, outcome in align(marked, typed.map(guess => Text(guess.name))) {
+  for at, outcome in align(marked, typed.map(guess => Text(guess.name)), edition) {
     if spoken[at].is_key and outcome is :heard(_) { credited += 1 }
   }
 
   expect credited == most_by_search(spoken, typed)
+}
+
+test "a key word is earned by a split, or run together, and other words aren't" {
+  expect outcomes("the BOY KICKED the FOOTBALL", "theboy kickedthe foot ball")
+    == "- [theboy] [kickedthe] - [foot ball]"
+  expect outcomes("the FOOTBALL rolled away", "foot ball rolledaway")
+    == "- [foot ball] (rolledaway) -"
+  expect outcomes("into TOWN", "in to town") == "(to) town"
+}
+
+test "one typed word earns only one key word, even if it's run together or a piece of a split" {
+  expect outcomes("BOY KICKED", "boykicked") == "- [boykicked]"
+  expect outcomes("BOY KICKED", "boykicked kicked") == "[boykicked] kicked"
+  expect outcomes("FOOTBALL BALL", "foot ball") == "(foot) ball"
+  expect outcomes("FOOTBALL BALLROOM", "foot ball room") == "(foot) [ball room]"
+  expect outcomes("FOOTBALL BALL", "foot ball ball") == "[foot ball] ball"
+}
+
+test "in a tie, the fewest slips win, even over other words" {
+  expect outcomes("the BOY", "theboy boy") == "(theboy) boy"
+  expect outcomes("it is the FOOTBALL", "football it is the foot ball") == "- - - football"
 }

@@ -5,11 +5,11 @@ part of sentence
 // Returns the sentence with the words that this edition marks.
 pub fn Sentence.marked_by(take self, edition: Edition) -> Sentence {
   match edition {
-    :second if @may_be_broken() => {
+    :second | :third if @may_be_broken() => {
       joined = @broken_words().map(word => word.joined().accepting(word.key_spellings()))
       Sentence { ..self, words: joined, split_by: :second }
     }
-    :first | :second => self
+    :first | :second | :third => self
   }
 }
 

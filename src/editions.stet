@@ -7,6 +7,14 @@
 pub type Edition =
   | first
   | second  // ´ and ` are apostrophes.
+  | third   // A key word may be split in two, or run together with its neighbor.
 
 // The edition that studies close under.
-pub const current = Edition.second
+pub const current = Edition.third
+
+pub fn Edition.forgives_spaces(self) -> Bool {
+  match self {
+    :first | :second => false
+    :third => true
+  }
+}

@@ -47,6 +47,7 @@ fn marked_answers(state: State, broken: BrokenSeal, listener_id: Str) -> List<Ma
       and answer.marks == scoring.mark(
         sentence.marked_by(broken.edition).words,
         words.split(answer.typed, broken.edition),
+        broken.edition,
       )
   }
 
@@ -71,7 +72,7 @@ fn marked_answers(state: State, broken: BrokenSeal, listener_id: Str) -> List<Ma
       sentence: sentence_id,
       said: sentence.text,
       typed,
-      marks: scoring.mark(sentence.words, words.split(typed, broken.edition)),
+      marks: scoring.mark(sentence.words, words.split(typed, broken.edition), broken.edition),
     })
   }
 

@@ -28,6 +28,8 @@ const first_large: [u8] = embed "recorded/first/large.json"
 const first_digests: [u8] = embed "recorded/first/digests.txt"
 const first_characters: [u8] = embed "recorded/first/characters.txt"
 const second_characters: [u8] = embed "recorded/second/characters.txt"
+const third_large: [u8] = embed "recorded/third/large.json"
+const third_digests: [u8] = embed "recorded/third/digests.txt"
 
 fn record_of(edition: Edition) -> Record {
   first = Record {
@@ -39,12 +41,21 @@ fn record_of(edition: Edition) -> Record {
     comparisons: "8a2bc6c292fbe7f8",
   }
 
+  second = Record {
+    ..first,
+    characters: lines_of(second_characters),
+    broken_sentences: "1223083b25a378af",
+  }
+
   match edition {
     :first => first
-    :second => Record {
-      ..first,
-      characters: lines_of(second_characters),
-      broken_sentences: "1223083b25a378af",
+    :second => second
+    :third => Record {
+      ..second,
+      large: lines_of(third_large),
+      digests: lines_of(third_digests),
+      thresholds: "6597cfed0c285c50",
+      comparisons: "fd96a8613a516a2b",
     }
   }
 }
@@ -138,8 +149,9 @@ test "the counts agree with a plain recount, beside another study with the same 
   for ((listener, sentence), trial) in trials {
     typed = broken.typed(state, listener, sentence) else continue
     played = (design.setting_in(trial.condition), design.noise_level_in(trial.condition))
-    marks.get_or_insert(played, [])
-      .append(scoring.mark(state.sentence_in("study", sentence).words, words.split(typed, edition)))
+    marks.get_or_insert(played, []).append(
+      scoring.mark(state.sentence_in("study", sentence).words, words.split(typed, edition), edition)
+    )
   }
 
   reported = results(state, "study")

@@ -96,6 +96,7 @@ spec fn heard_at(
   alignment.most_key_words(
     sentence.marked_by(broken.edition).words,
     words.split(typed, broken.edition),
+    broken.edition,
   )
 }
 

@@ -7,7 +7,11 @@ import ./words
 const apostrophes: [Char; 6] = ['\'', '‘', '’', 'ʼ', '´', '`']
 
 fn mark_text(sentence: Sentence, typed: Str) -> List<Mark> {
-  mark(sentence.marked_by(editions.current).words, words.split(typed, editions.current))
+  mark(
+    sentence.marked_by(editions.current).words,
+    words.split(typed, editions.current),
+    editions.current,
+  )
 }
 
 test "a sentence, its key words, its variants and an answer may each have any apostrophe" {

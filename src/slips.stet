@@ -1,6 +1,9 @@
 // Finds the words that an answer has with a slip of the space bar: split in two, or run together
 // with a neighbor.
+part slips_spec
+
 import unicode
+import ./editions { Edition }
 import ./sentence { max_words, Word }
 
 // A set of positions in a sentence, with a bit for each.
@@ -24,9 +27,10 @@ fn Places.add_neighbors(edit self, fronts: Places, backs: Places) {
 pub data Slips { split: Places = Places {}, run_together: Places = Places {} }
 
 // Returns the slips of each typed word.
-pub fn find(spoken: [Word], typed: [Text]) -> List<Slips> {
+pub fn find(spoken: [Word], typed: [Text], edition: Edition) -> List<Slips> {
   require spoken.size <= max_words
 
+  if typed.is_empty() or not edition.forgives_spaces() { return List.filled(typed.size, Slips {}) }
   index = Index(spoken)
   List.filled_by(typed.size, at => Slips {
     split: if typed.get(at + 1) is some(next) {

@@ -11,7 +11,7 @@ fn slips_in(sentence: Str, answer: Str) -> Text {
 
   typed = words.split(answer, editions.current)
   var listed = List<Text>()
-  for used, slips in find(spoken, typed) {
+  for used, slips in find(spoken, typed, editions.current) {
     for at, word in spoken {
       if slips.split.has(at) {
         listed.push("{typed[used]}+{typed[used + 1]}={word.spelling}")

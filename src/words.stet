@@ -34,7 +34,7 @@ pub fn single(text: Str, edition: Edition) -> Text? {
 fn is_apostrophe(char: Char, edition: Edition) -> Bool {
   match edition {
     :first => char is '\'' | '‘' | '’' | 'ʼ'
-    :second => char is '\'' | '‘' | '’' | 'ʼ' | '´' | '`'
+    :second | :third => char is '\'' | '‘' | '’' | 'ʼ' | '´' | '`'
   }
 }
 
