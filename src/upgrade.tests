@@ -213,3 +213,12 @@ test "a study that closed under the second edition still marks down a stray spac
     }
   })
 }
+
+test "a study that was open under the second edition forgives the spaces in its earlier answers" {
+  with_second_data(bea => {
+    study = "/studies/{bea.get("/studies").text_at("items.1.id")}"
+    expect bea.post("{study}/close", "").status() == 200
+    expect summary(bea, study) == "12 of 12, 0 of 12, 65.0, and each 65.0 65.0 65.0 65.0"
+    expect bea.get("{study}/results").json_at("confusions") == "[]"
+  })
+}
