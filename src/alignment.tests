@@ -1,3 +1,4 @@
+import random { Rng }
 import ./editions
 import ./words
 
@@ -99,4 +100,126 @@ test "one typed word earns only one key word, even if it's run together or a pie
 test "in a tie, the fewest slips win, even over other words" {
   expect outcomes("the BOY", "theboy boy") == "(theboy) boy"
   expect outcomes("it is the FOOTBALL", "football it is the foot ball") == "- - - football"
+}
+
+// Words are so short, and have so few letters, that they often join into each other.
+fn random_word(edit rng: Rng) -> Text {
+  pieces: [Str] = ["a", "a", "a", "é", "é", "1", "٢", "a'a"]
+  List.filled_by(rng.between(1, 2), _ => pieces[rng.below(pieces.size)]).join("")
+}
+
+fn random_sentence(edit rng: Rng) -> List<Word> {
+  List.filled_by(rng.between(1, 5), _ => Word {
+    spelling: random_word(edit rng),
+    is_key: rng.below(3) > 0,
+    variants: List.filled_by(rng.below(3), _ => random_word(edit rng)),
+  })
+}
+
+fn random_answer(edit rng: Rng) -> List<Text> {
+  List.filled_by(rng.below(7), _ => random_word(edit rng))
+}
+
+fn spellings(word: Word) -> List<Text> { [word.spelling] + word.variants }
+
+// The two without the space between them, or none if that would join two digits.
+fn closed_up(front: Str, back: Str) -> Text? {
+  digits: [Str] = ["1", "٢"]
+  if digits.any(it => front.ends_with(it)) and digits.any(it => back.starts_with(it)) {
+    return none
+  }
+
+  front + back
+}
+
+// Every way in which the spoken word at `at` could be credited, by the ticket's words.
+fn credits(spoken: [Word], typed: [Text], at: Size) -> List<Outcome> {
+  own = spellings(spoken[at])
+  before = if at > 0 { spellings(spoken[at - 1]) } else { [] }
+  after = if at + 1 < spoken.size { spellings(spoken[at + 1]) } else { [] }
+  var found = List<Outcome>()
+  for used, guess in typed {
+    if own.has(guess) { found.push(:heard(used)) }
+    if not spoken[at].is_key { continue }
+    for spelling in own {
+      if before.any(it => closed_up(it, spelling) == guess)
+          or after.any(it => closed_up(spelling, it) == guess) {
+        found.push(:run_together(used))
+      }
+
+      if used + 1 < typed.size and closed_up(guess, typed[used + 1]) == spelling {
+        found.push(:split(used))
+      }
+    }
+  }
+
+  found
+}
+
+// The typed words that an outcome takes are those from the first number up to the second.
+fn taken(outcome: Outcome) -> (Int, Int)? {
+  match outcome {
+    :heard(used) | :run_together(used) | :mistaken_for(used) => (used, used + 1)
+    :split(used) => (used, used + 2)
+    :missed => none
+  }
+}
+
+// Key words, minus the slips, and other words. The greatest wins.
+type Rank = (Int, Int, Int)
+
+fn ranked(rank: Rank, word: Word, outcome: Outcome) -> Rank {
+  (keys, slipped, others) = rank
+  match outcome {
+    :heard(_) => (keys + Int(word.is_key), slipped, others + Int(not word.is_key))
+    :run_together(_) | :split(_) => (keys + 1, slipped - 1, others)
+    :mistaken_for(_) | :missed => rank
+  }
+}
+
+fn best_by_search(spoken: [Word], typed: [Text], at: Size, next: Int) -> Rank {
+  if at == spoken.size { return (0, 0, 0) }
+  var best = best_by_search(spoken, typed, at + 1, next)
+  for outcome in credits(spoken, typed, at) {
+    if taken(outcome) is some((from, to)) and from >= next {
+      rank = ranked(best_by_search(spoken, typed, at + 1, to), spoken[at], outcome)
+      if rank > best { best = rank }
+    }
+  }
+
+  best
+}
+
+test "the alignment is a possible one, with the most key words, fewest slips and most other words" (
+  seed: u64,
+) {
+  var rng = random.new(seed)
+  for _ in 0..50 {
+    (spoken, typed) = (random_sentence(edit rng), random_answer(edit rng))
+    var rank: Rank = (0, 0, 0), next = 0
+    for at, outcome in align(spoken, typed, :third) {
+      (from, to) = taken(outcome) else continue
+      expect from >= next
+        and (outcome is :mistaken_for(_) or credits(spoken, typed, at).has(outcome))
+      rank = ranked(rank, spoken[at], outcome)
+      next = to
+    }
+
+    expect rank == best_by_search(spoken, typed, 0, 0)
+  }
+}
+
+test "forgiving spaces either credits more key words, or changes nothing" (seed: u64) {
+  var rng = random.new(seed)
+  for _ in 0..200 {
+    (spoken, typed) = (random_sentence(edit rng), random_answer(edit rng))
+    (before, now) = (align(spoken, typed, :second), align(spoken, typed, :third))
+    expect now == before or count_credited(spoken, now) > count_credited(spoken, before)
+  }
+}
+
+fn count_credited(spoken: [Word], outcomes: [Outcome]) -> Int {
+  var rank: Rank = (0, 0, 0)
+  for at, outcome in outcomes { rank = ranked(rank, spoken[at], outcome) }
+  rank.0
 }
