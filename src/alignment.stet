@@ -95,19 +95,30 @@ fn best_totals(spoken: [Word], typed: [Text], slipped: [Slips]) -> List<List<Int
   require spoken.size <= max_words
   claim has_shape(result, spoken, typed)
 
-  var best = List.filled(spoken.size + 1, List.filled(typed.size + 1, 0))
-  for i, word in reverse spoken {
-    for j, guess in reverse typed {
-      var paired = pair_score(word, guess, slipped[j].run_together.has(i)) + best[i + 1][j + 1]
-      if word.is_key and slipped[j].split.has(i) {
-        paired = max(paired, key_word_score - slip_cost + best[i + 1][j + 2])
-      }
+  var best = List.filled(spoken.size + 1, List<Int>())
+  best[spoken.size] = List.filled(typed.size + 1, 0)
+  for i in reverse 0..spoken.size { best[i] = best_row(spoken, typed, slipped, i, best[i + 1]) }
+  best
+}
 
-      best[i][j] = max(paired, max(best[i + 1][j], best[i][j + 1]))
+// Works out row i of those totals from the one below it.
+fn best_row(spoken: [Word], typed: [Text], slipped: [Slips], i: Size, below: [Int]) -> List<Int> {
+  require i < spoken.size <= max_words
+    and slipped.size == typed.size
+    and below.size == typed.size + 1
+
+  word = spoken[i]
+  var row = List.filled(typed.size + 1, 0)
+  for j, guess in reverse typed {
+    var paired = pair_score(word, guess, slipped[j].run_together.has(i)) + below[j + 1]
+    if slipped[j].split.has(i) and word.is_key {
+      paired = max(paired, key_word_score - slip_cost + below[j + 2])
     }
+
+    row[j] = max(paired, max(below[j], row[j + 1]))
   }
 
-  best
+  row
 }
 
 // A wrong word is paired with the one that it looks most like, and in a tie with a key word.

@@ -17,11 +17,14 @@ fn Places.add(edit self, at: Size) {
   @bits |= u32(1) << at
 }
 
-// Adds both words wherever one of `fronts` is just before one of `backs`.
-fn Places.add_neighbors(edit self, fronts: Places, backs: Places) {
-  firsts = fronts.bits & (backs.bits >> 1)
-  @bits |= firsts | (firsts << 1)
-}
+fn Places.is_empty(self) -> Bool { @bits == 0 }
+
+fn Places.following(self) -> Places { Places { bits: @bits <<% 1 } }
+
+fn Places.shared_with(self, other: Places) -> Places { Places { bits: @bits & other.bits } }
+
+// Adds each of these, and the one before it.
+fn Places.add_pairs(edit self, seconds: Places) { @bits |= seconds.bits | (seconds.bits >> 1) }
 
 // The spoken words that one typed word may stand for. It's the first piece of those in `split`.
 pub data Slips { split: Places = Places {}, run_together: Places = Places {} }
@@ -70,8 +73,9 @@ fn Index.add(edit self, spelling: Str, at: Size) {
 fn Index.places_of(self, spelling: Str) -> Places { @places.get(spelling) else Places {} }
 
 fn Index.split_into(self, front: Str, back: Str) -> Places {
-  if front.size + back.size > @longest or is_between_digits(front, back) { return Places {} }
-  @places_of(front + back)
+  if front.size + back.size > @longest { return Places {} }
+  found = @places_of(front + back)
+  if found.is_empty() or is_between_digits(front, back) { Places {} } else { found }
 }
 
 fn Index.run_together_in(self, guess: Str) -> Places {
@@ -79,8 +83,10 @@ fn Index.run_together_in(self, guess: Str) -> Places {
   for cut in max(1, guess.size - @longest)..min(guess.size, @longest + 1) {
     if not guess.is_boundary(cut) { continue }
     (front, back) = (guess[..cut], guess[cut..])
-    fronts = @places.get(front) else continue
-    if not is_between_digits(front, back) { found.add_neighbors(fronts, @places_of(back)) }
+    following = @places_of(front).following()
+    if following.is_empty() { continue }
+    seconds = following.shared_with(@places_of(back))
+    if not seconds.is_empty() and not is_between_digits(front, back) { found.add_pairs(seconds) }
   }
 
   found
