@@ -222,3 +222,31 @@ pub fn study_of_broken_sentences(edition: Edition) -> State {
 
   study_of_answers(answers, edition)
 }
+
+// Drops some spaces, and adds some stray ones.
+fn with_slips(typed: Str, edit rng: Rng) -> Text {
+  var slipped = ""
+  for char in typed.chars {
+    if char != ' ' or rng.below(4) > 0 { slipped.push_char(char) }
+    if rng.below(12) == 0 { slipped.push(' ') }
+  }
+
+  slipped.first_bytes(400)
+}
+
+// Its sentences were stored by the first edition, some of them with broken words.
+pub fn study_of_slips(edition: Edition) -> State {
+  var rng = random.new(0)
+  answers = List.filled_by(2_000, number => {
+    sentence = if number % 10 == 0 {
+      broken_sentence(edit rng)
+    } else {
+      make_sentence(number, :first, edit rng)
+    }
+
+    typed = transcribe(sentence, 80, edit rng)
+    (sentence, with_slips(typed, edit rng))
+  })
+
+  study_of_answers(answers, edition)
+}

@@ -20,6 +20,7 @@ data Record {
   digests: List<Text>,
   characters: List<Text>,
   broken_sentences: Text,
+  slips: Text,
   thresholds: Text,
   comparisons: Text,
 }
@@ -37,6 +38,7 @@ fn record_of(edition: Edition) -> Record {
     digests: lines_of(first_digests),
     characters: lines_of(first_characters),
     broken_sentences: "82dc208bf93604b9",
+    slips: "bced93d3a9b7844a",
     thresholds: "20810f29a58671d5",
     comparisons: "8a2bc6c292fbe7f8",
   }
@@ -45,6 +47,7 @@ fn record_of(edition: Edition) -> Record {
     ..first,
     characters: lines_of(second_characters),
     broken_sentences: "1223083b25a378af",
+    slips: "67e03db6c1569135",
   }
 
   match edition {
@@ -54,6 +57,7 @@ fn record_of(edition: Edition) -> Record {
       ..second,
       large: lines_of(third_large),
       digests: lines_of(third_digests),
+      slips: "27379ffa5110f304",
       thresholds: "6597cfed0c285c50",
       comparisons: "fd96a8613a516a2b",
     }
@@ -107,6 +111,22 @@ test "sentences that were stored with broken words are reported as they first we
   edition = each(Edition.all)
   expect digest(replies(made_up.study_of_broken_sentences(edition)))
     == record_of(edition).broken_sentences
+}
+
+test "answers with missed and stray spaces are reported as they first were" {
+  edition = each(Edition.all)
+  expect digest(replies(made_up.study_of_slips(edition))) == record_of(edition).slips
+}
+
+test "under the third edition, a stored answer either scores more or keeps its marks" {
+  study = each(made_up.study_of_slips, made_up.study_of_broken_sentences)
+  before = answers(study(:second), "study", "0").answers
+  now = answers(study(:third), "study", "0").answers
+  expect now.size == before.size
+  for at, answer in now {
+    expect answer.marks == before[at].marks
+      or answer.marks.count(mark => mark.is_heard) > before[at].marks.count(mark => mark.is_heard)
+  }
 }
 
 // Unicode has 17 planes of 65,536 code points.

@@ -73,13 +73,23 @@ fn add_study(ada: web.Client, sentences: List<Text>) -> Text {
   ada.post_json<Made>("/studies", body.finish()).id
 }
 
+// The first 14 key words are each run together with the next, and the rest are split.
+fn with_slips() -> Text {
+  typed = List.filled_by(29, at => if at < 14 { "word{at}word{at + 1}" } else { "wo rd{at}" })
+  typed.join(" ") + " wrong".repeat(16)
+}
+
 // A listener hears everything up to the level that the setting is named after, and nothing above
-// it.
+// it. They type a third of what they hear with slips.
 fn answer_all(listener: web.Client, study: Str, playlist: Playlist) {
   for trial in playlist.trials {
     is_heard = trial.setting.to_float() is some(limit) and trial.noise_db <= limit
-    text =
+    text = if is_heard and trial.position % 3 == 0 {
+      with_slips()
+    } else {
       (if is_heard { key_words().join(" ") } else { "wrong ".repeat(29) }) + " wrong".repeat(31)
+    }
+
     body = json.object().put("position", trial.position).put("text", text.pad_end(400))
     _ = listener.post("/playlists/{study}/answers", :json(body.finish()))
   }
