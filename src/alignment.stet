@@ -1,5 +1,5 @@
 // Lines an answer up with the true sentence, word by word and in order.
-part alignment_spec
+part alignment_spec, alignment_proof
 
 import ./editions { Edition }
 import ./sentence { max_words, Word }
@@ -39,11 +39,16 @@ pub fn align(spoken: [Word], typed: [Text], edition: Edition) -> List<Outcome> {
 
   claim every word: Text { credits_for(word, result, typed) <= typed.count_of(word) }
 
+  // It's the one that the scores call for, and so `no_outcome_changes` applies to it.
+  claim result == outcomes_from(spoken, typed, edition, 0, 0)
+
   slipped = slips.find(spoken, typed, edition)
-  best = best_totals(spoken, typed, slipped)
+  best = best_totals(spoken, typed, edition, slipped)
   var outcomes = List<Outcome>(), next: Size = 0
   for at, word in spoken {
     invariant outcomes.size == at and next <= typed.size
+    invariant outcomes + outcomes_from(spoken, typed, edition, at, next)
+      == outcomes_from(spoken, typed, edition, 0, 0)
     invariant key_words_credited(spoken, outcomes) + most_from(spoken, typed, edition, at, next)
       == most_key_words(spoken, typed, edition)
     invariant every each: Text {
@@ -56,6 +61,8 @@ pub fn align(spoken: [Word], typed: [Text], edition: Edition) -> List<Outcome> {
 
     // Pass over the typed words that the best alignment has no use for.
     while next < typed.size and best[at][next] == best[at][next + 1] {
+      invariant outcomes + outcomes_from(spoken, typed, edition, at, next)
+        == outcomes_from(spoken, typed, edition, 0, 0)
       invariant key_words_credited(spoken, outcomes) + most_from(spoken, typed, edition, at, next)
         == most_key_words(spoken, typed, edition)
 
@@ -68,22 +75,33 @@ pub fn align(spoken: [Word], typed: [Text], edition: Edition) -> List<Outcome> {
     }
 
     is_run_together = slipped[next].run_together.has(at)
-    if best[at][next] == pair_score(word, typed[next], is_run_together) + best[at + 1][next + 1] {
-      outcomes.push(
-        if word.accepts(typed[next]) {
-          :heard(next)
-        } else if word.is_key and is_run_together {
-          :run_together(next)
-        } else {
-          :mistaken_for(next)
-        }
-      )
-
-      next += 1
+    by_one = pair_score(word, typed[next], is_run_together) + best[at + 1][next + 1]
+    outcome: Outcome = if best[at][next] != by_one {
+      :split(next)
+    } else if word.accepts(typed[next]) {
+      :heard(next)
+    } else if word.is_key and is_run_together {
+      :run_together(next)
     } else {
-      outcomes.push(:split(next))
-      next += 2
+      :mistaken_for(next)
     }
+
+    after = if outcome is :split(_) { next + 2 } else { next + 1 }
+    prove best[at][next] == total_from(spoken, typed, edition, at, next)
+      and best[at][next + 1] == total_from(spoken, typed, edition, at, next + 1)
+      and best[at + 1][next] == total_from(spoken, typed, edition, at + 1, next)
+      and best[at + 1][next + 1] == total_from(spoken, typed, edition, at + 1, next + 1)
+    prove (word.is_key and is_run_together) == earns_by_run(spoken, typed, edition, at, next)
+    prove outcome == paired_outcome(spoken, typed, edition, at, next)
+    proof pairing_comes_first(spoken, typed, edition, at, next)
+    prove every each: Text {
+      credits_for(each, outcomes + [outcome], typed) <= typed[..after].count_of(each)
+    } by {
+      credits_grow(each, outcomes, outcome, typed, next)
+    }
+
+    outcomes.push(outcome)
+    next = after
   }
 
   outcomes
@@ -91,25 +109,51 @@ pub fn align(spoken: [Word], typed: [Text], edition: Edition) -> List<Outcome> {
 
 // In the result, `[i][j]` is the highest total for the spoken words from i and the typed ones from
 // j.
-fn best_totals(spoken: [Word], typed: [Text], slipped: [Slips]) -> List<List<Int>> {
+fn best_totals(
+  spoken: [Word],
+  typed: [Text],
+  edition: Edition,
+  slipped: [Slips],
+) -> List<List<Int>> {
   require spoken.size <= max_words
-  claim has_shape(result, spoken, typed)
+  proved require slips.are_slips_of(slipped, spoken, typed, edition)
+  claim result.size == spoken.size + 1
+  claim every i, row in result { is_row(row, spoken, typed, edition, i) }
 
   var best = List.filled(spoken.size + 1, List<Int>())
   best[spoken.size] = List.filled(typed.size + 1, 0)
-  for i in reverse 0..spoken.size { best[i] = best_row(spoken, typed, slipped, i, best[i + 1]) }
+  for i in reverse 0..spoken.size {
+    invariant every done in i..=spoken.size { is_row(best[done], spoken, typed, edition, done) }
+
+    best[i] = best_row(spoken, typed, edition, slipped, i, best[i + 1])
+  }
+
   best
 }
 
 // Works out row i of those totals from the one below it.
-fn best_row(spoken: [Word], typed: [Text], slipped: [Slips], i: Size, below: [Int]) -> List<Int> {
+fn best_row(
+  spoken: [Word],
+  typed: [Text],
+  edition: Edition,
+  slipped: [Slips],
+  i: Size,
+  below: [Int],
+) -> List<Int> {
   require i < spoken.size <= max_words
     and slipped.size == typed.size
     and below.size == typed.size + 1
+  proved require slips.are_slips_of(slipped, spoken, typed, edition)
+  proved require is_row(below, spoken, typed, edition, i + 1)
+  claim is_row(result, spoken, typed, edition, i)
 
   word = spoken[i]
   var row = List.filled(typed.size + 1, 0)
   for j, guess in reverse typed {
+    invariant every done in j..=typed.size {
+      row[done] == total_from(spoken, typed, edition, i, done)
+    }
+
     var paired = pair_score(word, guess, slipped[j].run_together.has(i)) + below[j + 1]
     if slipped[j].split.has(i) and word.is_key {
       paired = max(paired, key_word_score - slip_cost + below[j + 2])
@@ -121,21 +165,19 @@ fn best_row(spoken: [Word], typed: [Text], slipped: [Slips], i: Size, below: [In
   row
 }
 
-// A wrong word is paired with the one that it looks most like, and in a tie with a key word.
 fn pair_score(word: Word, guess: Str, is_run_together: Bool) -> Int {
-  claim if earns_credit(word, guess) {
-    result == key_word_score
-  } else if word.is_key and is_run_together {
-    result == key_word_score - slip_cost
-  } else {
-    0 <= result <= other_word_score
-  }
+  claim result == score_for(word, guess, word.is_key and is_run_together)
 
   if word.accepts(guess) {
     return if word.is_key { key_word_score } else { other_word_score }
   }
 
   if word.is_key and is_run_together { return key_word_score - slip_cost }
+  likeness(word, guess)
+}
+
+// A wrong word is paired with the one that it looks most like, and in a tie with a key word.
+fn likeness(word: Word, guess: Str) -> Likeness {
   Likeness(2 * (1 + shared_ends(word.spelling, guess)) + Int(word.is_key))
 }
 

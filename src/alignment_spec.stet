@@ -100,6 +100,20 @@ pub spec fn credits_for(word: Str, outcomes: [Outcome], typed: [Text]) -> Int {
     + outcomes.count(outcome => outcome is :split(used) and typed.get(used + 1) == word)
 }
 
-spec fn has_shape(best: [List<Int>], spoken: [Word], typed: [Text]) -> Bool {
-  best.size == spoken.size + 1 and every row in best { row.size == typed.size + 1 }
+// Forgiving spaces lowers no score.
+pub proof fn no_score_falls(spoken: [Word], typed: [Text], before: Edition, now: Edition) {
+  require not before.forgives_spaces()
+  claim most_key_words(spoken, typed, now) >= most_key_words(spoken, typed, before)
+
+  totals_compare(spoken, typed, before, now, 0, 0)
+}
+
+// And unless it raises the score, it changes nothing.
+pub proof fn no_outcome_changes(spoken: [Word], typed: [Text], before: Edition, now: Edition) {
+  require not before.forgives_spaces() and spoken.size <= max_words
+  require most_key_words(spoken, typed, now) == most_key_words(spoken, typed, before)
+  claim outcomes_from(spoken, typed, now, 0, 0) == outcomes_from(spoken, typed, before, 0, 0)
+
+  totals_compare(spoken, typed, before, now, 0, 0)
+  outcomes_agree(spoken, typed, before, now, 0, 0)
 }

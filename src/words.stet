@@ -5,6 +5,8 @@ import ./editions { Edition }
 // Returns the words of `text`, with case folded and punctuation dropped. An apostrophe inside a
 // word is kept, since "we'll" and "well" don't sound alike.
 pub fn split(text: Str, edition: Edition) -> List<Text> {
+  claim every word in result { not word.bytes.has(' ') }
+
   var spaced = ""
   for char in unicode.name_key(text).chars {
     if is_apostrophe(char, edition) {
