@@ -61,7 +61,7 @@ error has an `error` code and a `message`. To retry a write safely, send an `Ide
 
 A sentence may have 30 words in 300 bytes, with 10 variants of each word, and an answer 60 words in
 400 bytes. A study may have 20 settings, 25 levels, 2,000 sentences, 500 trials in a playlist and
-100,000 in all. The largest takes up to about 8 seconds and 330 MB to report.
+100,000 in all. The largest takes up to about 10 seconds and 330 MB to report.
 
 Two sentences that studies already have can't be linked. If they turn out to be the same, a listener
 can still be dealt both, so leave both out of later studies.
@@ -92,11 +92,30 @@ An answer is aligned with its sentence so as to credit the most key words in the
 were spoken, whatever their case or punctuation. Trials with no answer are left out. The
 apostrophes ' ‘ ’ ʼ ´ and \` all count alike, but full-width letters are different letters.
 
+**A missed or stray space isn't marked down.** With nothing to list, a key word is also earned in two
+more ways. For "The boy kicked the football":
+
+| Way | What's typed | Earns it | Doesn't |
+|-|-|-|-|
+| Split | Two words in a row that spell it when joined | "foot ball", "foot-ball" | "fo ot ball", "ball foot" |
+| Run together | One word that joins it to the word spoken just before or after, in that order | "theboy", "kickedthe" | "aboy", "boythe", "kickedthefootball" |
+
+- A listed variant does as well as the word itself, for the key word and for its neighbor.
+- The two ways don't combine, so "thefoot ball" doesn't earn "football".
+- A break between two digits still matters, so "1 5" isn't "15", and "930" isn't "9 30". So does an
+  apostrophe: "we ll" isn't "we'll".
+- One typed word still earns only one key word, so "boykicked" earns one of the two.
+- Such a key word is heard like any other, and isn't a confusion. Its mark's `typed` is what earned
+  it, such as "theboy" or "foot ball".
+- Of two alignments with equally many key words, the one with fewer of these slips wins. So they only
+  change an answer's marks when they raise its score.
+
 **Extra words cost nothing.** That suits open sentences, and not those built from a small known set
 of words, where a listener who types the whole set in order gets full marks.
 
 A study keeps the marking and the statistics that it closed under. So in one that closed before ´ and
-\` were apostrophes, they still split a word.
+\` were apostrophes, they still split a word. In one that closed before spaces were forgiven, a missed
+or stray space still loses the key word.
 
 - **`settings`** has each setting's key words heard at each level. `threshold_db` is where a straight
   line between the levels on either side first falls through half. A higher level is more noise, so a
@@ -168,12 +187,14 @@ sign-in on trust, and don't rule out a request that ends in a 500.
    bank or a study lists, apart from a lone piece of a word that an earlier release stored in
    pieces. Checked at every change: a new sentence doesn't have another's recording or letters. Only
    tested: finding a sentence's words and letters, which includes joining those pieces.
-2. **Marking.** Proved: no word earns credit more often than it was typed, and a key word is only
-   credited for itself or a listed variant. An answer gets as many key words as can be credited in
-   order, so a right one gets them all. `key_words_heard` and `key_words` add up the stored answers
-   of that setting and level. Only tested: splitting text into words, reading a researcher's key
-   words and variants, joining a word that was stored in pieces, which word a wrong one is paired
-   with, and that the store's index lists each trial just once.
+2. **Marking.** Proved: no word earns credit more often than it was typed, even as a piece of a split.
+   A key word is only credited for itself or a listed variant, which may be split or run together if
+   the edition forgives spaces. An answer gets as many key words as can be credited in order, so a
+   right one gets them all. `key_words_heard` and `key_words` add up the stored answers of that
+   setting and level. Only tested: splitting text into words, telling that a break is between two
+   digits, which editions forgive spaces, reading a researcher's key words and variants, joining a
+   word that was stored in pieces, that the fewest slips and then the most other words win a tie,
+   which word a wrong one is paired with, and that the store's index lists each trial just once.
 3. **Thresholds.** Proved: each setting is reported with its own counts at each noise level. It gets
    a threshold exactly when more than half was heard at one level and less at a louder one. That
    lies between the two levels of the quietest fall, at the nearest tenth of a decibel to where the
@@ -197,10 +218,10 @@ sign-in on trust, and don't rule out a request that ends in a 500.
    trials and answers never change. It closes under the current edition of the marking, keeps that
    edition, and has its answers split by it. That an edition reports the same on a later release is
    only tested. Each has to match, byte for byte, what it first reported of a messy study of 4,800
-   trials, of 2,000 small ones and of sentences stored in pieces, and the words that it first made of
-   every Unicode character. That also catches a toolchain with newer Unicode tables. Listeners'
-   thresholds and comparisons have a record of their own, of the messy study and 1,000 small ones. The
-   server is tested on an earlier release's data folder too.
+   trials, of 2,000 small ones, of sentences stored in pieces and of answers with slips, and the words
+   that it first made of every Unicode character. That also catches a toolchain with newer Unicode
+   tables. Listeners' thresholds and comparisons have a record of their own, of the messy study and
+   1,000 small ones. The server is tested on two earlier releases' data folders too.
 8. **Apostrophes.** Only tested, with every combination of the six, and with any of them anywhere in
    generated text.
 9. **Passwords and admins.** Proved: the role that's worked out for a new admin is above all those
@@ -219,6 +240,11 @@ sign-in on trust, and don't rule out a request that ends in a 500.
     own answers and thresholds as in rule 3, and all the listeners' counts add up to the results'. Only
     tested: that the pages have each listener just once, in the order of the study's list, and
     `answered`.
+13. **No lower score.** Proved: given the same spoken and typed words, the edition that forgives spaces
+    credits at least as many key words as the one before it. Only tested: that the two find the same
+    words in a sentence and in an answer.
+14. **Same score, same marks.** Proved: given the same words, if it credits no more, then every mark is
+    the same. The same part is only tested.
 
 The proofs of the rules about stored data cover every route, and each change is checked against
 those rules as well. They don't look again at rows that were saved before a rule was added. The
