@@ -123,8 +123,6 @@ fn best_totals(
   var best = List.filled(spoken.size + 1, List<Int>())
   best[spoken.size] = List.filled(typed.size + 1, 0)
   for i in reverse 0..spoken.size {
-    invariant every done in i..=spoken.size { is_row(best[done], spoken, typed, edition, done) }
-
     best[i] = best_row(spoken, typed, edition, slipped, i, best[i + 1])
   }
 

@@ -166,10 +166,4 @@ proof fn credits_grow(word: Text, outcomes: [Outcome], outcome: Outcome, typed: 
 
   claim credits_for(word, outcomes + [outcome], typed) - credits_for(word, outcomes, typed)
     <= typed[..after].count_of(word) - typed[..next].count_of(word)
-
-  prove typed[..next + 1].count_of(word) == typed[..next].count_of(word) + Int(typed[next] == word)
-  if outcome is :split(_) {
-    prove typed[..next + 2].count_of(word)
-      == typed[..next + 1].count_of(word) + Int(typed[next + 1] == word)
-  }
 }

@@ -88,6 +88,7 @@ fn Index.new(spoken: [Word]) -> Index {
   var index = Index { places: Map(), longest: 0 }
   index.places.reserve(spoken.sum(word => 1 + word.variants.size))
   for at, word in spoken {
+    // It has just the spellings of the words so far.
     invariant index.is_of(spoken[..at])
 
     spec earlier = index

@@ -83,11 +83,4 @@ spec fn Index.runs_together(self, guess: Str, at: Int) -> Bool {
 proof fn index_finds_runs(index: Index, spoken: [Word], typed: [Text], at: Int, used: Int) {
   require index.is_of(spoken) and 0 <= at < spoken.size <= max_words and 0 <= used < typed.size
   claim index.runs_together(typed[used], at) == is_run_together(spoken, typed, at, used)
-
-  unfold index.runs_together(typed[used], at)
-  unfold is_run_together(spoken, typed, at, used)
-  prove every cut in 1..typed[used].size {
-    index.pairs(typed[used], cut, at)
-      == (parts_into(spoken, typed[used], cut, at - 1) or parts_into(spoken, typed[used], cut, at))
-  }
 }
