@@ -177,79 +177,81 @@ A missing or unknown baseline gets 400, and so does a name that isn't enrolled i
 
 ## What's proved, and what's tested
 
-The numbers are those of the rules in NOTES.md. The proofs take the server library's storage and
-sign-in on trust, and don't rule out a request that ends in a 500.
+The numbers are those of the rules in NOTES.md. Three gaps apply to many of them:
 
-1. **No sentence twice.** Proved: a listener has at most one trial for each sentence in the bank,
-   across all studies, and no route replaces or removes one. A trial's sentence is one of its
-   study's, which are copies of the bank's. A sentence that a study has keeps its text and stays in
-   the bank. No route gives a second id to a sentence with the same words, in any spelling that the
-   bank or a study lists, apart from a lone piece of a word that an earlier release stored in
-   pieces. Checked at every change: a new sentence doesn't have another's recording or letters. Only
-   tested: finding a sentence's words and letters, which includes joining those pieces.
+- The proofs take the server library's storage and sign-in on trust, and don't rule out a request
+  that ends in a 500. To them a listener is an account, so a person with two counts as two people.
+- They begin with the words of a sentence or an answer. Finding those is only tested, which includes
+  ignoring case and punctuation, and joining a word that an earlier release stored in pieces.
+- Finding a member by their name is only tested, so nothing proves that whoever joins can be enrolled.
+
+An edition is a version of the marking and the statistics. The third forgives missed and stray spaces.
+
+1. **No sentence twice.** Proved: a listener is dealt each of the bank's sentences at most once, across
+   all studies, and what they were dealt is never changed or forgotten. A study only deals its own
+   sentences, which keep their text and stay in the bank. The bank never takes a sentence again with
+   the same words, or with variants from one list, whether that's the bank's or a study's. **That
+   doesn't cover mixing two lists:** if a study has "gray" for grey and the bank has only "color" for
+   colour, then "gray color" gets in beside "grey colour". Nor does it cover a piece of an old word,
+   such as "Pat" for "Pat´s". Checked at every change: a new sentence doesn't have another's recording
+   or letters. Only tested: finding its letters.
 2. **Marking.** Proved: no word earns credit more often than it was typed, even as a piece of a split.
    A key word is only credited for itself or a listed variant, which may be split or run together if
    the edition forgives spaces. An answer gets as many key words as can be credited in order, so a
    right one gets them all. `key_words_heard` and `key_words` add up the stored answers of that
-   setting and level. Only tested: splitting text into words, telling that a break is between two
-   digits, which editions forgive spaces, reading a researcher's key words and variants, joining a
-   word that was stored in pieces, that the fewest slips and then the most other words win a tie,
-   which word a wrong one is paired with, and that the store's index lists each trial just once.
+   setting and level. Only tested: that no trial is counted twice, telling that a break is between two
+   digits, which editions forgive spaces, reading a researcher's key words and variants, which
+   alignment wins a tie, and which word a wrong one is paired with.
 3. **Thresholds.** Proved: each setting is reported with its own counts at each noise level. It gets
    a threshold exactly when more than half was heard at one level and less at a louder one. That
    lies between the two levels of the quietest fall, at the nearest tenth of a decibel to where the
    line crosses half, or midway along any levels at exactly half. `reason` and `irregular` are right.
 4. **Sealed answers.** Proved: an answer can only be given from its own listener's account while the
-   study is open, is never changed, and can't be read before closing. src/progress.stet saves a
-   listener's first answer to an open trial just as it's given. Only tested: that the handler gives
-   it what was typed, and that no reply depends on that until the study closes. It's in the data
-   folder unencrypted, though.
-5. **No feedback.** Proved: every route is for staff, apart from the three `/playlists` routes,
-   those for signing in and out, `/password` and `/healthz`. What src/progress.stet replies or
-   refuses for those three depends only on who's enrolled, a study's title, whether it has closed, a
-   playlist's size and which positions are answered. So it doesn't depend on any sentence, setting,
-   noise level or answer's text. Only tested: that a listener isn't staff, that the handlers send
-   just that, and that the other routes give nothing away. Nothing checks how long a reply takes.
+   study is open, is never changed, and can't be read before closing. The step that saves answers
+   takes a listener's first one to any open trial, unaltered. Only tested: that the route passes it
+   every answer within the limits, just as typed, and that no reply depends on that text until the study
+   closes. It's in the data folder unencrypted, though.
+5. **No feedback.** Proved: every route is for staff, apart from the three `/playlists` routes, `/join`,
+   `/login`, `/logout`, `/password` and `/healthz`. The replies and refusals that are worked out for
+   `/playlists` depend only on who's enrolled, a study's title, whether it has closed, a playlist's
+   size and which positions are answered. So they don't depend on any sentence, setting, noise level
+   or stored answer's text. Only tested: that a listener isn't staff, that nothing else is sent with
+   those replies, and that the other five routes give nothing away. Nothing checks how long a reply
+   takes.
 6. **Balance.** Proved: every enrollment is saved with `repeats` trials for each setting at each
-   level, and no others, and no route adds one later. The dealer only refuses when it has too few
-   sentences. Only tested: choosing, rotating and ordering the sentences, and that the playlist
+   level, and no others, and no route adds one later. Only tested: choosing, rotating and ordering the
+   sentences, that a listener with enough new sentences is dealt a playlist, and that the playlist
    which a researcher is sent is the one that was saved.
 7. **Closed studies.** Proved: a closed study never reopens, and its design, sentences, enrollments,
-   trials and answers never change. It closes under the current edition of the marking, keeps that
-   edition, and has its answers split by it. That an edition reports the same on a later release is
-   only tested. Each has to match, byte for byte, what it first reported of a messy study of 4,800
-   trials, of 2,000 small ones, of sentences stored in pieces and of answers with slips, and the words
-   that it first made of every Unicode character. That also catches a toolchain with newer Unicode
-   tables. Listeners' thresholds and comparisons have a record of their own, of the messy study and
-   1,000 small ones. The server is tested on two earlier releases' data folders too.
+   trials and answers never change. It closes under the current edition, and is always marked by that
+   one. Only tested: that an edition reports the same on a later release. Each has to match, byte for
+   byte, its first results, thresholds and comparisons for a large messy study and many small ones,
+   its marks for answers with slips or old sentences, and the words that it first made of every
+   Unicode character. The server is tested on two earlier releases' data folders too.
 8. **Apostrophes.** Only tested, with every combination of the six, and with any of them anywhere in
    generated text.
-9. **Passwords and admins.** Proved: the role that's worked out for a new admin is above all those
-   that it's compared with. Only tested: that it's compared with every member's, who may manage whom,
-   and that replaced passwords, their tokens and dismissed admins stay out after a restart.
+9. **Passwords and admins.** Only tested: who may manage whom, and that replaced passwords, their
+   tokens and dismissed admins stay out after a restart. Just one step is proved: given a list of
+   roles, the one that's chosen for a new admin is above them all.
 10. **Comparisons.** Proved: a closed study is compared unless the baseline or a listener to leave out
     isn't its own. Every enrolled listener is counted once, under the right heading, by the thresholds
-    that their own answers call for. A level counts as unanswered there when it has no key words. The
-    benefit is the pairs' mean gain, rightly rounded, and the verdict follows from the counts and the
-    interval. Anyone who isn't a pair can only keep the three figures from being shown. Only tested:
-    the interval's ends, apart from their being on either side of the benefit, Student's t, and
-    finding listeners by their names.
+    that their own answers call for. The benefit is the pairs' mean gain, rightly rounded, and lies in
+    the interval. The verdict follows from the counts and the interval. Someone who isn't a pair never
+    changes the benefit or the interval, but can keep them from being shown. Only tested: how wide the
+    interval is, and so whether a gap is rightly called `better`, `worse` or `unclear`.
 11. **Mirror image.** Proved: swapping the two settings keeps the four counts, negates the benefit,
     negates and swaps the interval's ends, and swaps `better` with `worse`.
 12. **Listeners' thresholds.** Proved: each item is an enrolled listener's, with the counts of their
     own answers and thresholds as in rule 3, and all the listeners' counts add up to the results'. Only
     tested: that the pages have each listener just once, in the order of the study's list, and
     `answered`.
-13. **No lower score.** Proved: given the same spoken and typed words, the edition that forgives spaces
-    credits at least as many key words as the one before it. Only tested: that the two find the same
-    words in a sentence and in an answer.
-14. **Same score, same marks.** Proved: given the same words, if it credits no more, then every mark is
-    the same. The same part is only tested.
+13. **No lower score.** Proved: the third edition credits at least as many key words as the second.
+14. **Same score, same marks.** Proved: if it credits no more, then every mark is the same. For this
+    rule and the last, it's only tested that the two editions find the same words.
 
-The proofs of the rules about stored data cover every route, and each change is checked against
-those rules as well. They don't look again at rows that were saved before a rule was added. The
-proofs about results stop at the values that src/report.stet returns, and sending those as JSON is
-only tested.
+The proofs about stored data cover every route, and each change is checked against those rules as
+well. They don't cover data that was saved before a rule was added. The proofs about results end
+where the figures are worked out, and sending those as JSON is only tested.
 
 Also only tested: that it takes a researcher to use the staff's routes and the admin to manage
 accounts, confusions, easy sentences, the counts of listeners, trials and answers, simultaneous
