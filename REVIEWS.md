@@ -80,3 +80,85 @@ Each was tried. All but the last two follow from README.md or NOTES.md, but coul
 - The largest study, with ten 60-byte variants of every word: 4 seconds and 270 MB to report, and
   answers to another study weren't held up. With 300 studies of 2,000 sentences that all end in the
   same word, adding a sentence took half a second.
+
+## 2027-01-09, of 4b0d29d
+
+A second look at the same code, where the review above didn't go. Four more bugs, all seen in the
+built server.
+
+### Bugs, worst first
+
+**1. The order of a study's list of sentences decides their settings, so a setting that does nothing
+can come out `better`.**
+- Input: a study with the settings off and on, the levels 60 and 70, one repeat, and 16 sentences of
+  four key words, listed with a harder and an easier one by turns, as when two talkers alternate.
+  Enroll four listeners. Whatever the setting, they hear 3 key words of a harder sentence at 60 and 0
+  at 70, and 4 and 1 of an easier one.
+- Right answer: neither setting is tied to one kind of sentence, so `comparison?baseline=off` finds a
+  benefit only by chance. SPEC.md asks for a balanced playlist, and README.md says that about one in
+  twenty settings that make no difference come out `better` or `worse`. It doesn't say that the
+  list's order matters.
+- What it did: every odd-numbered sentence was played with off, and every even-numbered one with on.
+  The comparison gave 3.4 dB, from 3.4 to 3.4, and `better`, with no warning and no easy sentences.
+- At a real size: 720 sentences from two alternating talkers 2 dB apart, five levels, four repeats and
+  15 simulated listeners. Identical settings came out `better` in 10 studies of 10, by 1.5 to 2.4 dB.
+  With the same list shuffled, all 10 were `unclear`. With 200 or 400 sentences, each setting still got
+  one talker twice as often as the other.
+
+**2. A researcher whom a thief appointed can't be found, and so keeps their access.**
+- Input: a thief changes the admin's password, joins as `qx7mole`, and appoints that account. The
+  owner follows "If a password leaks" in README.md: restart with a new admin, and dismiss the old one.
+- Right answer: the new admin can carry out step 3, "Dismiss anyone whom the thief appointed, and
+  reset any password that they set". Both take a name.
+- What it did: no route lists researchers or members. The log has only ids, as in "m0664… now has role
+  1", and dismissing by that id gave 404. The name was only in the data folder's binary file. The
+  thief's account went on to read the bank, and closed an open study for good.
+
+**3. In German, a different word earns a key word if it has ss for ß.**
+- Input: "Er trinkt in Maßen." (in moderation), with the key words trinkt and Maßen, and the answer "er
+  trinkt in Massen" (in bulk). The two have different vowels. So do "Busse" and "Buße".
+- Right answer: 1 of 2, with a confusion if it's typed twice. By rule 2, only the word or a listed
+  spelling earns it, and these differ in more than case. "Er trinkt in Massen." is a new sentence.
+- What it did: 2 of 2, with both words shown as "massen", and no confusion. "Buße" earned Busse too.
+  Adding "Er trinkt in Massen." gave 409.
+
+**4. A listener who's appointed can read a sentence and then answer it, by a request begun earlier.**
+- Input: an enrolled listener sends the headers of `POST /playlists/:id/answers`, and holds back the
+  body. The admin appoints them. They read their playlist and the bank, and 40 seconds later send the
+  body, with the sentence's text.
+- Right answer: 403, as a new request of theirs got. NOTES.md says that a listener who's appointed can
+  no longer answer.
+- What it did: 204, and after closing the answer counted as 3 of 3. This takes intent and timing.
+
+### For the owner to decide
+
+Each was tried, and could hurt a study.
+
+- **Should a skipped trial count as nothing heard?** A listener who heard one of four sentences at 70
+  got a threshold of 66.7 by sending three empty answers, and `never_below_half` by skipping them.
+- **Should the results be able to leave out an ineligible listener?** Only a comparison can.
+  `results?without=ann` gives 200, with Ann still in it.
+- **Should "1,000" be "1000"?** "2,000" doesn't earn the key word 2000, and is refused as a variant.
+  The bank takes both "It cost 1,000 pounds." and "It cost 1000 pounds.", and one listener got both.
+- **Should a mistake in a sentence be mendable once a study has it?** The right text with the same
+  recording gets 409, and so does the same text with the right recording. Neither the sentence nor the
+  study can be deleted.
+- **Should "I don't know" be a confusion?** Typed twice for "The grey cat sat down.", it's listed as
+  "i" for grey, "don't" for cat and "know" for sat.
+- **Which languages is this for?** A right answer in Chinese, typed without spaces as usual, got 0 of
+  3. Greek typed in capitals, which drop their accents, got 0 of 2.
+
+### Tried, with nothing wrong
+
+- One data folder taken through five earlier releases and this one, each built from the history, with
+  new sentences, listeners and studies under each. 2,019 rereadings of closed studies matched byte for
+  byte, and nobody got a sentence twice. The release before this one refuses the upgraded folder.
+- Easy sentences in those 24 studies against a model in exact fractions, and every list in pages of 1
+  to 1,000. The rotation of sentences from a shuffled list, for new and returning listeners.
+- Requests held open while their sender was dismissed or demoted, or their password was changed.
+  Replaying `/join` and `/login` by `Idempotency-Key` after a change of password. Dismissing names
+  with `%`, `?`, `#` or `\`, and an admin who's named by an email address.
+- Answers with broken JSON or UTF-8, control characters, and positions out of range.
+- A data file that couldn't grow: writes got 507, and a restart had exactly those that were accepted.
+- Twelve reports at once on the largest study, with every typed word wrong: all 200, within 13 seconds
+  and 410 MB, and an answer to another study wasn't held up.
