@@ -1,0 +1,55 @@
+// Which setting and level each of a study's sentences is played with.
+import json { Json }
+import server/scenarios { TestClient }
+import ./scenes { add_sentences, admin, enroll_in, sign_up, with_server }
+
+with scenarios
+
+data Played is Json { sentence: Text, setting: Text, noise_db: F64 }
+data Playlist is Json { trials: List<Played> }
+
+fn add_off_and_on(ada: TestClient, levels: List<Int>, repeats: Int, sentences: List<Text>) -> Text {
+  settings: List<Text> = ["off", "on"]
+  body =
+    json.object().put("title", "Pilot").put("settings", settings).put("noise_levels_db", levels)
+  ada.post("/studies", body.put("repeats", repeats).put("sentences", sentences).finish())
+    .text_at("id")
+}
+
+// Enrolls this many new listeners, and returns all of their trials.
+fn enroll_new(ada: TestClient, study: Str, count: Size) -> List<Played> {
+  List.filled_by(count, at => "{study}-{at}").flat_map(name => {
+    _ = sign_up(name)
+    json.decode<Playlist>(enroll_in(ada, study, name).body).trials
+  })
+}
+
+// The setting that each sentence is first played with.
+fn first_settings(trials: [Played]) -> Map<Text, Text> {
+  Map.of(trials.reversed(), trial => (trial.sentence, trial.setting))
+}
+
+test "sentences that are listed by turns aren't tied to a setting or a level" {
+  set_time_limit(120s)
+  count: Size = each(720, 200)
+  with_server(() => {
+    ada = admin()
+    listed = add_sentences(ada, "red", count)
+    numbers = Map.of_pairs(List.filled_by(count, at => (listed[at], at + 1)))
+    levels: List<Int> = [50, 55, 60, 65, 70]
+    trials = enroll_new(ada, add_off_and_on(ada, levels, 4, listed), 15)
+
+    off = trials.filter(trial => trial.setting == "off")
+    expect off.size == 300 and 110 <= off.count(trial => numbers[trial.sentence] % 2 == 1) <= 190
+    for level in levels {
+      own = trials.filter(trial => trial.noise_db == F64(level))
+      expect own.size == 120 and own.count(trial => numbers[trial.sentence] % 10 is 1 | 2) < 60
+    }
+
+    first = first_settings(trials)
+    second = first_settings(enroll_new(ada, add_off_and_on(ada, levels, 4, listed), 15))
+    expect first.any(
+      (sentence, setting) => second.get(sentence) is some(other) and other != setting
+    )
+  })
+}
