@@ -1,11 +1,12 @@
 // Which setting and level each of a study's sentences is played with.
 import json { Json }
 import server/scenarios { TestClient }
+import ./design { Decibels }
 import ./scenes { add_sentences, admin, enroll_in, sign_up, with_server }
 
 with scenarios
 
-data Played is Json { sentence: Text, setting: Text, noise_db: F64 }
+data Played is Json { sentence: Text, setting: Text, noise_db: Decibels }
 data Playlist is Json { trials: List<Played> }
 
 fn add_off_and_on(ada: TestClient, levels: List<Int>, repeats: Int, sentences: List<Text>) -> Text {
@@ -42,7 +43,7 @@ test "sentences that are listed by turns aren't tied to a setting or a level" {
     off = trials.filter(trial => trial.setting == "off")
     expect off.size == 300 and 110 <= off.count(trial => numbers[trial.sentence] % 2 == 1) <= 190
     for level in levels {
-      own = trials.filter(trial => trial.noise_db == F64(level))
+      own = trials.filter(trial => trial.noise_db == Decibels(level))
       expect own.size == 120 and own.count(trial => numbers[trial.sentence] % 10 is 1 | 2) < 60
     }
 
@@ -51,5 +52,37 @@ test "sentences that are listed by turns aren't tied to a setting or a level" {
     expect first.any(
       (sentence, setting) => second.get(sentence) is some(other) and other != setting
     )
+  })
+}
+
+// A random starting point wouldn't do, since neighbors in the list would still differ in setting
+// every time. So this looks at each pair of places too.
+test "over many studies of one list, any places in it get any conditions" {
+  set_time_limit(120s)
+  study_count = 500
+  (level_count, repeats, spare) = each((2, 1, 0), (2, 2, 0), (2, 1, 1), (3, 1, 0))
+  (conditions, size) = (2 * level_count, 2 * level_count * repeats + spare)
+  with_server(() => {
+    ada = admin()
+    listed = add_sentences(ada, "red", size)
+    levels = List.filled_by(level_count, at => 60 + at)
+    var counts = Map<Played, Int>(), together = Set<(Played, Played)>()
+    for _ in 0..study_count {
+      trials = enroll_new(ada, add_off_and_on(ada, levels, repeats, listed), 1)
+      for one in trials {
+        counts.increment(one)
+        for other in trials {
+          if (one.setting, one.noise_db) != (other.setting, other.noise_db) {
+            together.add((one, other))
+          }
+        }
+      }
+    }
+
+    // Half of a fair share is five standard deviations or more.
+    fair = study_count * repeats / size
+    expect counts.size == size * conditions
+    for _, count in counts { expect fair / 2 <= count <= fair * 3 / 2 }
+    expect together.size == size * (size - 1) * conditions * (conditions - 1)
   })
 }
