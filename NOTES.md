@@ -24,6 +24,8 @@
 12. The listeners' key words add up to those in the results, at each setting and level.
 13. Forgiving a missed or stray space never lowers an answer's score.
 14. An answer that scores the same whether or not spaces are forgiven has exactly the same marks.
+15. Where a sentence stands in a study's list never decides its setting or noise level. A study that
+    was made before this rule keeps its rotation.
 
 ## Other rules
 - A listener is an account. Anyone may sign up, but only a researcher enrolls someone in a study, and

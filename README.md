@@ -66,6 +66,17 @@ A sentence may have 30 words in 300 bytes, with 10 variants of each word, and an
 Two sentences that studies already have can't be linked. If they turn out to be the same, a listener
 can still be dealt both, so leave both out of later studies.
 
+## How sentences are dealt
+
+The order of a study's `sentences` doesn't matter. They're spread evenly over the settings and levels
+by chance, afresh for each study. Each then moves on to another setting or level whenever it's dealt.
+
+**Studies that were made before this rule keep their playlists and their rotation,** even for
+listeners who are enrolled now. There, the list's order decided where each sentence began. So if the
+list had a pattern, such as two talkers by turns, one setting may have had the harder sentences, and a
+benefit may not be real. The playlists show which recordings each setting got. If they differ in
+kind, make a new study.
+
 ## If a password leaks
 
 Its owner changes it with `POST /password`. If a thief has done that first, the admin resets it.
@@ -248,6 +259,8 @@ An edition is a version of the marking and the statistics. The third forgives mi
 13. **No lower score.** Proved: the third edition credits at least as many key words as the second.
 14. **Same score, same marks.** Proved: if it credits no more, then every mark is the same. For this
     rule and the last, it's only tested that the two editions find the same words.
+15. **The list's order.** Only tested: over many studies of one list, each place in it gets each
+    setting and level about equally often, and any two places get every pair of them.
 
 The proofs about stored data cover every route, and each change is checked against those rules as
 well. They don't cover data that was saved before a rule was added. The proofs about results end

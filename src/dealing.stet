@@ -11,9 +11,15 @@ pub data Turn { due: Size, times_dealt: Int = 0 }
 pub data Card { sentence: Text, turn: Turn }
 pub data Deal { card: Card, condition: Size }
 
-// Spreads a new study's sentences evenly over its conditions.
-pub fn first_turn(place_in_pool: Size, condition_count: Size) -> Turn {
-  Turn { due: place_in_pool % condition_count }
+// Spreads a new study's sentences evenly over its conditions, and leaves to chance which goes
+// where. A researcher's list may have a pattern, such as two talkers by turns.
+pub fn first_cards(sentences: [Text], condition_count: Size, edit rng: Rng) -> List<Card> {
+  var due = List.filled_by(sentences.size, at => Size(at % condition_count))
+  rng.shuffle(edit due)
+  List.filled_by(sentences.size, at => Card {
+    sentence: sentences[at],
+    turn: Turn { due: due[at] },
+  })
 }
 
 pub fn Deal.next_turn(self, condition_count: Size) -> Turn {

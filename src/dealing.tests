@@ -4,8 +4,9 @@ type Few = Int where 1 <= it <= 6
 type Pool { condition_count: Size, repeats: Size, turns: Map<Text, Turn>, rng: Rng }
 
 fn Pool.new(size: Size, condition_count: Size, repeats: Size, seed: u8) -> Pool {
-  turns = Map.of_pairs(List.filled_by(size, at => ("{at}", first_turn(at, condition_count))))
-  Pool { condition_count, repeats, turns, rng: random.new(seed) }
+  var rng = random.new(seed)
+  cards = first_cards(List.filled_by(size, at => "{at}"), condition_count, edit rng)
+  Pool { condition_count, repeats, turns: Map.of(cards, card => (card.sentence, card.turn)), rng }
 }
 
 fn Pool.enroll(edit self, heard: [Text]) -> List<Deal>? {

@@ -1,6 +1,7 @@
 // The researchers' routes for setting up a study and closing it.
 import error
 import json { Json }
+import random
 import server/http { Created, Reply, Request, Response, Staff }
 import server/verbs { Verbs }
 import ./dealing
@@ -70,11 +71,12 @@ fn create(caller: Staff<Text>, request: Request, new: NewStudy) -> Response {
     id = tx.new_id()
     study = Study { title: new.title, design }
     state.studies.insert(id, study)
-    for at, sentence_id in new.sentences {
-      sentence =
-        state.sentences.get(sentence_id) else fail error.bad_request("a sentence isn't in the bank")
-      state.pools.insert((id, sentence_id), sentence)
-      state.turns.insert((id, sentence_id), dealing.first_turn(at, design.condition_count()))
+    var rng = random.new(Random.below(Int.max_value()))
+    for card in dealing.first_cards(new.sentences, design.condition_count(), edit rng) {
+      sentence = state.sentences.get(card.sentence)
+        else fail error.bad_request("a sentence isn't in the bank")
+      state.pools.insert((id, card.sentence), sentence)
+      state.turns.insert((id, card.sentence), card.turn)
     }
 
     Created(view(state, id, study)).respond()
