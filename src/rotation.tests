@@ -1,13 +1,10 @@
 // Which setting and level each of a study's sentences is played with.
-import json { Json }
-import server/scenarios { TestClient }
+import json
+import server/scenarios { TestClient, kill, start }
 import ./design { Decibels }
-import ./scenes { add_sentences, admin, enroll_in, sign_up, with_server }
+import ./scenes { add_sentences, admin, enroll_in, sign_up, trials_of, with_server, Played }
 
 with scenarios
-
-data Played is Json { sentence: Text, setting: Text, noise_db: Decibels }
-data Playlist is Json { trials: List<Played> }
 
 fn add_off_and_on(ada: TestClient, levels: List<Int>, repeats: Int, sentences: List<Text>) -> Text {
   settings: List<Text> = ["off", "on"]
@@ -21,7 +18,7 @@ fn add_off_and_on(ada: TestClient, levels: List<Int>, repeats: Int, sentences: L
 fn enroll_new(ada: TestClient, study: Str, count: Size) -> List<Played> {
   List.filled_by(count, at => "{study}-{at}").flat_map(name => {
     _ = sign_up(name)
-    json.decode<Playlist>(enroll_in(ada, study, name).body).trials
+    trials_of(enroll_in(ada, study, name))
   })
 }
 
@@ -84,5 +81,23 @@ test "over many studies of one list, any places in it get any conditions" {
     expect counts.size == size * conditions
     for _, count in counts { expect fair / 2 <= count <= fair * 3 / 2 }
     expect together.size == size * (size - 1) * conditions * (conditions - 1)
+  })
+}
+
+test "a restart doesn't disturb the rotation" {
+  with_server(() => {
+    ada = admin()
+    study = add_off_and_on(ada, [60, 70], 1, add_sentences(ada, "red", 4))
+    var played = Set<Played>()
+    for name in ["ann", "bob", "cat", "dee"] {
+      _ = sign_up(name)
+      played.extend(trials_of(enroll_in(ada, study, name)))
+      if name == "bob" {
+        kill()
+        start([])
+      }
+    }
+
+    expect played.size == 16
   })
 }

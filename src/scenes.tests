@@ -1,7 +1,8 @@
 // Steps that the scenario tests share. They run the real server on a simulated network, disk and
 // clock.
-import json
+import json { Json }
 import server/scenarios { Reply, TestClient, anonymous, as_user, start }
+import ./design { Decibels }
 import ./main
 import ./report { Answers, MarkedAnswer }
 
@@ -103,6 +104,11 @@ pub fn score(answer: MarkedAnswer) -> Text {
 pub fn enroll_in(researcher: TestClient, study: Str, name: Str) -> Reply {
   researcher.post("/studies/{study}/listeners", json.object().put("name", name).finish())
 }
+
+pub data Played is Json { sentence: Text, setting: Text, noise_db: Decibels }
+data Playlist is Json { trials: List<Played> }
+
+pub fn trials_of(playlist: Reply) -> List<Played> { json.decode<Playlist>(playlist.body).trials }
 
 pub fn send_answer(listener: TestClient, study: Str, position: Int, text: Str) -> Reply {
   body = json.object().put("position", position).put("text", text).finish()

@@ -12,8 +12,8 @@ import ./main
 import ./paging { Listing }
 import ./report { ListenerThresholds, MarkedAnswer }
 import ./scenes {
-  add_sentence, admin, marked_answers, log_in, score, start_with_admin, summary, try_answers,
-  try_login, try_to_manage,
+  enroll_in, add_sentence, admin, marked_answers, log_in, score, start_with_admin, summary,
+  try_answers, try_login, try_to_manage, trials_of,
 }
 
 with scenarios
@@ -192,16 +192,16 @@ const second_replies: [u8] = embed "recorded/second/replies.jsonl"
 
 // The built server hashed its passwords, and a scene can't match those. So this adds an admin, and
 // passes her to the scene.
-fn with_second_data(scene: fn(TestClient)) {
+fn with_data(files: [(Str, [u8])], scene: fn(TestClient)) {
   scenarios.run(main.main, autostart: false, () => {
-    for (name, bytes) in second_data { scenarios.write_file("data/{name}", bytes) }
+    for (name, bytes) in files { scenarios.write_file("data/{name}", bytes) }
     start_with_admin("bea")
     scene(log_in("bea"))
   })
 }
 
 test "a study that closed under the second edition still marks down a stray space" {
-  with_second_data(bea => {
+  with_data(second_data, bea => {
     study = "/studies/{closed_study(bea)}"
     if each(false, true) { expect bea.post("{study}/close", "").status() == 200 }
     expect summary(bea, study) == "8 of 12, 0 of 12, 62.5, and each 62.5 62.5 62.5 62.5"
@@ -215,10 +215,53 @@ test "a study that closed under the second edition still marks down a stray spac
 }
 
 test "a study that was open under the second edition forgives the spaces in its earlier answers" {
-  with_second_data(bea => {
+  with_data(second_data, bea => {
     study = "/studies/{bea.get("/studies").text_at("items.1.id")}"
     expect bea.post("{study}/close", "").status() == 200
     expect summary(bea, study) == "12 of 12, 0 of 12, 65.0, and each 65.0 65.0 65.0 65.0"
     expect bea.get("{study}/results").json_at("confusions") == "[]"
+  })
+}
+
+// A release with the third edition wrote this folder. It has five studies:
+//
+// - "Rotating" has four sentences, off and on at two levels, and Amy and Bob so far.
+// - "Closed" has Amy and Bob, and "Open" has Cat and Dan. Each typed "iki kedi geldi" for "İki kedi
+//   geldi.", whose key words are İki and kedi. The other sentence is "İyi bir gün.", with the key
+//   words İyi and gün, and iyi listed for İyi.
+// - "Grey" has "The grey colour faded." with gray listed, and the bank now lists only color for it.
+//   "Gray" has "The gray color faded.".
+//
+// The bank also has both "İnce ip koptu." and "ince ip koptu", and ann@example.org has joined.
+const third_data = embed "recorded/third/data/"
+
+// What it sent as the two playlists in "Rotating". Then come the closed study's results, Amy's and
+// Bob's marked answers, and the thresholds.
+const third_replies: [u8] = embed "recorded/third/replies.jsonl"
+
+// Returns the id of the first item in this list whose field has that text.
+fn id_of(list: scenarios.Reply, field: Str, text: Str) -> Text {
+  for at in 0..list.int_at("items.size") {
+    if list.text_at("items.{at}.{field}") == text { return list.text_at("items.{at}.id") }
+  }
+
+  panic("the list has it")
+}
+
+fn study_called(researcher: TestClient, title: Str) -> Text {
+  id_of(researcher.get("/studies"), "title", title)
+}
+
+test "a study that an earlier release made keeps its playlists and its rotation" {
+  with_data(third_data, bea => {
+    study = study_called(bea, "Rotating")
+    for name in ["cat", "dan"] { expect enroll_in(bea, study, name).status() == 201 }
+    playlists =
+      ["amy", "bob", "cat", "dan"].map(name => bea.get("/studies/{study}/listeners/{name}"))
+    for at in 0..2 {
+      expect playlists[at].body == third_replies.utf8_lossy().lines()[at]
+    }
+
+    expect Set.of(playlists.flat_map(trials_of)).size == 16
   })
 }

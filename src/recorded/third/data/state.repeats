@@ -1,0 +1,1 @@
+±´”¥$ÛGÞ$w„§‰ï<SùWÚv+uXPü|
