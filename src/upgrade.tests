@@ -9,10 +9,11 @@
 import json
 import server/scenarios { TestClient, as_user, power_loss, start }
 import ./main
+import ./names
 import ./paging { Listing }
 import ./report { ListenerThresholds, MarkedAnswer }
 import ./scenes {
-  enroll_in, add_sentence, admin, marked_answers, log_in, score, start_with_admin, summary,
+  add_sentence, admin, enroll_in, marked_answers, log_in, score, start_with_admin, summary,
   try_answers, try_login, try_to_manage, trials_of,
 }
 
@@ -264,4 +265,8 @@ test "a study that an earlier release made keeps its playlists and its rotation"
 
     expect Set.of(playlists.flat_map(trials_of)).size == 16
   })
+}
+
+test "an email address that joined on an earlier release works as a name" {
+  with_data(third_data, bea => names.expect_name_to_work(bea, "ann@example.org"))
 }
