@@ -26,6 +26,7 @@
 14. An answer that scores the same whether or not spaces are forgiven has exactly the same marks.
 15. Where a sentence stands in a study's list never decides its setting or noise level. A study that
     was made before this rule keeps its rotation.
+16. Whoever can join can be enrolled, and their name works wherever a name is taken.
 
 ## Other rules
 - A listener is an account. Anyone may sign up, but only a researcher enrolls someone in a study, and

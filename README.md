@@ -56,6 +56,10 @@ call $ada /studies/$study/results
 | Admin | `POST /researchers`, `DELETE /researchers/:name` | Appoints the member with this `name`, or dismisses a researcher or an earlier admin. The admin is a researcher too |
 | Admin | `POST /password-resets` | Gives the member with this `name` a new `password` |
 
+**An email address is only a name.** Nobody checks who owns it, so anyone could have joined as
+`ann@example.org`. Confirm a name with the person before you enroll them, appoint them or reset their
+password. In a path or a query, a name has to be percent-encoded, as in `ann%2Blab%40example.org`.
+
 A list has `items` and `next`, and takes `?limit=` and `?from=`, which is the last page's `next`. An
 error has an `error` code and a `message`. To retry a write safely, send an `Idempotency-Key`.
 
@@ -188,13 +192,12 @@ A missing or unknown baseline gets 400, and so does a name that isn't enrolled i
 
 ## What's proved, and what's tested
 
-The numbers are those of the rules in NOTES.md. Three gaps apply to many of them:
+The numbers are those of the rules in NOTES.md. Two gaps apply to many of them:
 
 - The proofs take the server library's storage and sign-in on trust, and don't rule out a request
   that ends in a 500. To them a listener is an account, so a person with two counts as two people.
 - They begin with the words of a sentence or an answer. Finding those is only tested, which includes
   ignoring case and punctuation, and joining a word that an earlier release stored in pieces.
-- Finding a member by their name is only tested, so nothing proves that whoever joins can be enrolled.
 
 An edition is a version of the marking and the statistics. The third forgives missed and stray spaces.
 
@@ -261,6 +264,8 @@ An edition is a version of the marking and the statistics. The third forgives mi
     rule and the last, it's only tested that the two editions find the same words.
 15. **The list's order.** Only tested: over many studies of one list, each place in it gets each
     setting and level about equally often, and any two places get every pair of them.
+16. **Names.** Finding a member by their name is only tested. Email addresses and generated names are
+    taken through every route that takes a name.
 
 The proofs about stored data cover every route, and each change is checked against those rules as
 well. They don't cover data that was saved before a rule was added. The proofs about results end

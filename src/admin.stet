@@ -21,7 +21,7 @@ fn admin_permission(caller: Staff<Text>) -> members.Permission {
   members.as_staff(caller)
 }
 
-fn member_named(tx: Tx, name: Str) -> members.Member { error.found(tx.members.by_name(name)) }
+fn member_named(tx: Tx, name: Str) -> members.Member { error.found(tx.members.any_by_name(name)) }
 
 data Appointment is Json { name: Text }
 

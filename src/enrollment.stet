@@ -61,7 +61,7 @@ fn list(_: Staff<Text>, request: Request, id: Str, wanted: Wanted) -> Listing<Li
 }
 
 fn show(_: Staff<Text>, request: Request, id: Str, name: Str) -> PlaylistView {
-  listener = error.found(database.members().by_name(name))
+  listener = error.found(database.members().any_by_name(name))
   database.read(request, state => view(state, id, listener.id))
 }
 
@@ -70,7 +70,7 @@ data NewListener is Json { name: Text }
 fn enroll(caller: Staff<Text>, request: Request, id: Str, new: NewListener) -> Response {
   database.write(request, caller, (state, tx) => {
     design = state.open_study(id).design
-    listener = tx.members.by_name(new.name) else fail error.not_found("nobody has that name")
+    listener = tx.members.any_by_name(new.name) else fail error.not_found("nobody has that name")
     if listener.role != roles.listener {
       fail error.conflict("a researcher can read the sentences", code: "not_a_listener")
     }

@@ -21,7 +21,7 @@ pub fn add_routes(edit router: http.Router<Text>) {
 }
 
 fn show_answers(_: Staff<Text>, request: Request, id: Str, name: Str) -> Answers {
-  listener = error.found(database.members().by_name(name))
+  listener = error.found(database.members().any_by_name(name))
   database.read(request, state => report.answers(state, id, listener.id))
 }
 
@@ -44,6 +44,6 @@ data Compared is http.Query { baseline: Text = "", without: List<Text> = [] }
 
 fn show_comparison(_: Staff<Text>, request: Request, id: Str, asked: Compared) -> Comparisons {
   members = database.members()
-  without = asked.without.map(name => members.by_name(name)?.id)
+  without = asked.without.map(name => members.any_by_name(name)?.id)
   database.read(request, state => report.comparisons(state, id, asked.baseline, without))
 }
