@@ -1,0 +1,70 @@
+// A sentence has all the variants that the bank and any study list for it, taken together.
+import json
+import server/scenarios { Reply, TestClient }
+import ./scenes {
+  add_sentence, add_sentences, add_study, admin, enroll_in, marked_answers, send_answer, sign_up,
+  trials_of, with_server,
+}
+
+with scenarios
+
+// Each pair is a word and its one variant.
+fn marking(key_words: List<Text>, variants: [(Str, Str)]) -> json.Writer {
+  listed: Map<Text, List<Text>> =
+    Map.of(variants, ((word, variant)) => (Text(word), [Text(variant)]))
+  json.object().put("key_words", key_words).put("variants", listed)
+}
+
+fn add(ada: TestClient, text: Str, key_words: List<Text>, variants: [(Str, Str)]) -> Reply {
+  body = marking(key_words, variants).put("text", text).put("recording", "{text}.mp3")
+  ada.post("/sentences", body.finish())
+}
+
+fn mark_afresh(ada: TestClient, id: Str, key_words: List<Text>, variants: [(Str, Str)]) -> Int {
+  ada.put("/sentences/{id}/marking", marking(key_words, variants).finish()).status()
+}
+
+test "a sentence is refused if it mixes the spellings of two lists" {
+  with_server(() => {
+    (ada, ann) = (admin(), sign_up("ann"))
+    others = add_sentences(ada, "red", 3)
+    key_words: List<Text> = ["grey", "colour"]
+    id = add(ada, "The grey colour faded.", key_words, [("grey", "gray")]).text_at("id")
+    study = add_study(ada, others + [id]).text_at("id")
+    trials = trials_of(enroll_in(ada, study, "ann"))
+    expect mark_afresh(ada, id, key_words, [("colour", "color")]) == 200
+    expect add_sentence(ada, "The gray color faded.", ["faded"]).status() == 409
+
+    expect add_study(ada, others + [id]).status() == 201
+    expect mark_afresh(ada, id, key_words, []) == 200
+    expect add_sentence(ada, "The gray color faded.", ["faded"]).status() == 409
+    expect add_sentence(ada, "The gray color returned.", ["returned"]).status() == 201
+
+    // The first study still marks by its own list.
+    at = trials.find_where(trial => trial.sentence == id) else panic("she has all four")
+    expect send_answer(ann, study, at + 1, "the gray color faded").status() == 204
+    expect ada.post("/studies/{study}/close", "").status() == 200
+    expect marked_answers(ada, study, "ann")[0].marks.map(mark => mark.is_heard) == [true, false]
+  })
+}
+
+test "a marking is refused if, with a study's variants, it makes two sentences the same" {
+  with_server(() => {
+    ada = admin()
+    id = add(ada, "The grey harbour slept.", ["grey"], [("grey", "gray")]).text_at("id")
+    expect add_study(ada, add_sentences(ada, "red", 3) + [id]).status() == 201
+    expect add_sentence(ada, "The gray harbor slept.", ["slept"]).status() == 201
+    bank = ada.get("/sentences").body
+    expect mark_afresh(ada, id, ["harbour"], [("harbour", "harbor")]) == 409
+    expect ada.get("/sentences").body == bank
+  })
+}
+
+test "a variant that no study has is forgotten when it's dropped" {
+  with_server(() => {
+    ada = admin()
+    id = add(ada, "The grey neighbour waved.", ["grey"], [("grey", "gray")]).text_at("id")
+    expect mark_afresh(ada, id, ["grey"], [("neighbour", "neighbor")]) == 200
+    expect add_sentence(ada, "The gray neighbor waved.", ["waved"]).status() == 201
+  })
+}
