@@ -112,6 +112,15 @@ pub spec fn are_alike(one: Sentence, other: Sentence) -> Bool {
     and every at, word in one.whole_words() { share_a_spelling(word, other.whole_words()[at]) }
 }
 
+pub spec fn Sentence.word_count(self) -> Int { @whole_words().size }
+
+// Whether this is a spelling of the word that's `back` words before the last.
+pub spec fn Sentence.lists(self, back: Int, spelling: Str) -> Bool {
+  opaque
+
+  @whole_words().get(@word_count() - 1 - back) is some(word) and is_spelling_of(word, spelling)
+}
+
 pub spec fn Sentence.may_end_with(self, spelling: Str) -> Bool {
   opaque
 

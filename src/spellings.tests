@@ -9,18 +9,17 @@ import ./scenes {
 with scenarios
 
 // Each pair is a word and its one variant.
-fn marking(key_words: List<Text>, variants: [(Str, Str)]) -> json.Writer {
-  listed: Map<Text, List<Text>> =
-    Map.of(variants, ((word, variant)) => (Text(word), [Text(variant)]))
+fn marking(key_words: List<Text>, variants: [(Text, Text)]) -> json.Writer {
+  listed: Map<Text, List<Text>> = Map.of(variants, ((word, variant)) => (word, [variant]))
   json.object().put("key_words", key_words).put("variants", listed)
 }
 
-fn add(ada: TestClient, text: Str, key_words: List<Text>, variants: [(Str, Str)]) -> Reply {
+fn add(ada: TestClient, text: Str, key_words: List<Text>, variants: [(Text, Text)]) -> Reply {
   body = marking(key_words, variants).put("text", text).put("recording", "{text}.mp3")
   ada.post("/sentences", body.finish())
 }
 
-fn mark_afresh(ada: TestClient, id: Str, key_words: List<Text>, variants: [(Str, Str)]) -> Int {
+fn mark_afresh(ada: TestClient, id: Str, key_words: List<Text>, variants: [(Text, Text)]) -> Int {
   ada.put("/sentences/{id}/marking", marking(key_words, variants).finish()).status()
 }
 
@@ -66,5 +65,63 @@ test "a variant that no study has is forgotten when it's dropped" {
     id = add(ada, "The grey neighbour waved.", ["grey"], [("grey", "gray")]).text_at("id")
     expect mark_afresh(ada, id, ["grey"], [("neighbour", "neighbor")]) == 200
     expect add_sentence(ada, "The gray neighbor waved.", ["waved"]).status() == 201
+  })
+}
+
+// A sentence here is two words, each in one of three spellings and with at most one variant.
+type Spelled = Int where 0 <= it < 3
+data Two { first: Spelled, last: Spelled }
+type Which = Int where 0 <= it < 3
+type Step = add(Two, Two) | mark_afresh(Which, Two) | put_in_study(Which) | remove(Which)
+type Steps = List<Step> where it.size <= 20
+
+// `lists` has the bank's variants, and then each study's.
+data Known { id: Text, words: Two, lists: List<Two> }
+
+fn Known.ways_to_write(self) -> Set<Two> {
+  all = @lists + [@words]
+  Set.of(all.flat_map(one => all.map(other => Two { first: one.first, last: other.last })))
+}
+
+fn Known.variants(self) -> List<(Text, Text)> {
+  [("a{@words.first}", "a{@lists[0].first}"), ("z{@words.last}", "z{@lists[0].last}")]
+}
+
+fn Known.is_new_to(self, bank: [Known]) -> Bool {
+  bank.all(other => other.id == @id or not other.ways_to_write().has_any(@ways_to_write()))
+}
+
+test "whatever is done, the bank refuses just what would let two sentences be written alike" (
+  steps: Steps,
+) {
+  with_server(() => {
+    ada = admin()
+    others = add_sentences(ada, "red", 3)
+    var bank = List<Known>()
+    for step in steps {
+      match step {
+        :add(words, variants) => {
+          new = Known { id: "", words, lists: [variants] }
+          text = "a{words.first} z{words.last}"
+          reply = add(ada, text, ["a{words.first}"], new.variants())
+          expect reply.status() == if new.is_new_to(bank) { 201 } else { 409 }
+          if reply.status() == 201 { bank.push(Known { ..new, id: reply.text_at("id") }) }
+        }
+        :mark_afresh(at, variants) => {
+          var revised = copy (bank.get(at) else continue)
+          revised.lists[0] = variants
+          status = mark_afresh(ada, revised.id, ["a{revised.words.first}"], revised.variants())
+          expect status == if revised.is_new_to(bank) { 200 } else { 409 }
+          if status == 200 { bank[at] = revised }
+        }
+        :put_in_study(at) => if at < bank.size {
+          expect add_study(ada, others + [bank[at].id]).status() == 201
+          bank[at].lists.push(bank[at].lists[0])
+        }
+        :remove(at) => if at < bank.size and bank[at].lists.size == 1 {
+          expect ada.delete("/sentences/{bank.remove(at).id}").status() == 204
+        }
+      }
+    }
   })
 }

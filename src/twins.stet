@@ -2,14 +2,27 @@
 // two they could be dealt it twice.
 part of state
 
-// Whether no two ids stand for the same sentence, as it's marked in the bank or in any study.
+// Whether no two ids stand for the same sentence, in any mix of the spellings that are listed.
 pub spec fn State.has_no_twins(self) -> Bool {
-  (every id: Text {
-    if @sentences.row(id) is some(sentence) { not @has_alike(id, sentence) }
-  })
-    and every key: (Text, Text) {
-      if @pools.row(key) is some(sentence) { not @has_alike(key.1, sentence) }
+  every one: Text {
+    every other: Text { one == other or not @are_twins(one, other) }
+  }
+}
+
+// Whether both can be written with the same words.
+spec fn State.are_twins(self, one: Str, other: Str) -> Bool {
+  0 < @word_count(one) == @word_count(other)
+    and every back in 0..@word_count(one) {
+      any spelling: Text { @lists(one, back, spelling) and @lists(other, back, spelling) }
     }
+}
+
+spec fn State.word_count(self, id: Str) -> Int { @sentences.row(id)?.word_count() else 0 }
+
+// Whether the bank or any study has this spelling for that word of the sentence.
+spec fn State.lists(self, id: Str, back: Int, spelling: Str) -> Bool {
+  (@sentences.row(id) is some(found) and found.lists(back, spelling))
+    or any study: Text { @pools.row((study, id)) is some(found) and found.lists(back, spelling) }
 }
 
 pub spec fn State.has_alike(self, id: Str, sentence: Sentence) -> Bool {
