@@ -6,7 +6,8 @@
   missed space still costs a key word.
 
 ## Rules that must always hold
-1. No listener ever gets the same sentence twice, even in a later study.
+1. No listener ever gets the same sentence twice, even in a later study, in any mix of its listed
+   spellings.
 2. One typed word earns credit for only one key word, and only if it's that word or a listed
    spelling of it, one of the two pieces of a split, or that word run together with its neighbor.
 3. A setting whose results never cross the halfway point is out of range, and has no threshold.
@@ -40,13 +41,16 @@
 - The institute plays the audio. The service keeps each recording's name, and shows the playlist only
   to researchers.
 - Two sentences are the same when they have the same recording, or the same letters apart from case,
-  spaces and punctuation, or the same words apart from the variants that the bank or any study lists.
-  A break between two digits counts. Any other difference makes a new sentence, such as an unlisted
-  "2" for "two", or a variant along with a different hyphen.
+  spaces and punctuation, or the same words apart from variants. For that, each has all the variants
+  that the bank and any study list for it, taken together. A break between two digits counts. Any
+  other difference makes a new sentence, such as an unlisted "2" for "two", or a variant along with a
+  different hyphen.
 - Two sentences that studies already have can't be linked. The variant that would do it is refused.
+- If an earlier release let in two sentences that now count as the same, both stay, and a listener can
+  be dealt both. A new marking for either is refused if they'd still be the same with it.
 - A sentence counts as given once it's dealt, even if it's never played or answered.
 - A variant that a study has keeps that spelling of the sentence out of the bank, even after the
-  variant is dropped.
+  variant is dropped. The study still marks answers by its own list alone.
 - All researchers share the bank and the studies, and any of them may close a study.
 - A researcher can't be enrolled, and a listener who's appointed can no longer answer. A dismissed
   researcher is shut out, and doesn't become a listener again.

@@ -67,8 +67,10 @@ A sentence may have 30 words in 300 bytes, with 10 variants of each word, and an
 400 bytes. A study may have 20 settings, 25 levels, 2,000 sentences, 500 trials in a playlist and
 100,000 in all. The largest takes up to about 10 seconds and 330 MB to report.
 
-Two sentences that studies already have can't be linked. If they turn out to be the same, a listener
-can still be dealt both, so leave both out of later studies.
+To tell whether two sentences are the same, each has all the variants that the bank and any study list
+for it, taken together. A new sentence or marking that would make two the same gets 409. Two that
+studies already have can't be linked, and nor can a pair that an earlier release let in. If they turn
+out to be the same, a listener can still be dealt both, so leave both out of later studies.
 
 ## How sentences are dealt
 
@@ -203,12 +205,11 @@ An edition is a version of the marking and the statistics. The third forgives mi
 
 1. **No sentence twice.** Proved: a listener is dealt each of the bank's sentences at most once, across
    all studies, and what they were dealt is never changed or forgotten. A study only deals its own
-   sentences, which keep their text and stay in the bank. The bank never takes a sentence again with
-   the same words, or with variants from one list, whether that's the bank's or a study's. **That
-   doesn't cover mixing two lists:** if a study has "gray" for grey and the bank has only "color" for
-   colour, then "gray color" gets in beside "grey colour". Nor does it cover a piece of an old word,
-   such as "Pat" for "Pat´s". Checked at every change: a new sentence doesn't have another's recording
-   or letters. Only tested: finding its letters.
+   sentences, which keep their text and stay in the bank. No new sentence or marking lets two of them
+   be written with the same words, in any mix of the variants that the bank and the studies list. That
+   doesn't cover a piece of an old word, such as "Pat" for "Pat´s", or a pair that an earlier release
+   let in. Checked at every change: a new sentence doesn't have another's recording or letters. Only
+   tested: finding its letters, and that a sentence which is really new is accepted.
 2. **Marking.** Proved: no word earns credit more often than it was typed, even as a piece of a split.
    A key word is only credited for itself or a listed variant, which may be split or run together if
    the edition forgives spaces. An answer gets as many key words as can be credited in order, so a

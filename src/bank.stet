@@ -62,14 +62,15 @@ fn add(caller: Staff<Text>, request: Request, new: NewSentence) -> Response {
       fail error.conflict("another sentence has that recording", code: "recording_taken")
     }
 
-    refuse_twin(state, id, sentence)
     state.sentences.insert(id, sentence)
+    refuse_twin(state, id)
     Created(view(id, sentence)).respond()
   })
 }
 
-fn refuse_twin(state: State, id: Str, sentence: Sentence) {
-  if state.has_twin(id, sentence) { fail error.conflict("The bank already has that sentence.") }
+// Call this once the sentence has been put in the bank, which failing undoes.
+fn refuse_twin(state: State, id: Str) {
+  if state.has_twin(id) { fail error.conflict("The bank already has that sentence.") }
 }
 
 data Marking is Json { key_words: KeyWords, variants: Variants = Map() }
@@ -79,8 +80,8 @@ fn revise_marking(caller: Staff<Text>, request: Request, id: Str, marking: Marki
   database.write(request, caller, (state, _) => {
     current = error.found(state.sentences.get(id))
     revised = Sentence(current.text, current.recording, marking.key_words, marking.variants)
-    refuse_twin(state, id, revised)
     state.sentences.put(id, revised)
+    refuse_twin(state, id)
     http.json_of(200, view(id, revised))
   })
 }

@@ -76,40 +76,58 @@ fn is_digit(byte: u8?) -> Bool { byte is some('0'..='9') }
 
 // Two sentences that sound alike share one of these, so sentences are indexed by them.
 pub fn Sentence.last_spellings(self) -> List<Text> {
-  claim every spelling: Text { result.has(spelling) == @may_end_with(spelling) }
+  claim every spelling: Text { result.has(spelling) == @lists(0, spelling) }
 
   joined = @joined_words()
   last = (joined else @words).last() else return []
   [last.spelling] + last.variants
 }
 
-// Whether the two are the same sentence, apart from case, punctuation and listed spellings.
-pub fn Sentence.sounds_like(self, other: Sentence) -> Bool {
-  claim result == are_alike(self, other)
-
-  (joined, other_joined) = (@joined_words(), other.joined_words())
-  spoken = joined else @words
-  other_spoken = other_joined else other.words
-  if spoken.is_empty() or spoken.size != other_spoken.size { return false }
-  for at, word in spoken {
-    theirs = other_spoken[at]
-    is_shared = word.accepts(theirs.spelling) or theirs.variants.any(each => word.accepts(each))
-    if not is_shared { return false }
+// Returns each word's spellings, from the last word to the first.
+pub fn Sentence.spellings(self) -> List<Set<Text>> {
+  claim result.size == @word_count()
+  claim every back: Int {
+    every spelling: Text {
+      @lists(back, spelling) == (result.get(back) is some(listed) and listed.has(spelling))
+    }
   }
 
-  true
+  joined = @joined_words()
+  (joined else @words).reversed().map(word => Set.of([word.spelling] + word.variants))
 }
 
-// Whether both can be written with the same words.
-pub spec fn are_alike(one: Sentence, other: Sentence) -> Bool {
-  opaque
-
-  claim if result {
-    any spelling: Text { one.may_end_with(spelling) and other.may_end_with(spelling) }
+// Compares its words with these, from the last to the first. Returns how far back each one is that
+// shares no spelling, or none if it has a different number of words.
+pub fn Sentence.words_unlike(self, spellings: [Set<Text>]) -> List<Size>? {
+  claim (result is none) == (@word_count() != spellings.size)
+  claim if result is some(unlike) {
+    every back: Size {
+      unlike.has(back)
+        == (spellings.get(back) is some(wanted)
+          and not any spelling: Text { wanted.has(spelling) and @lists(back, spelling) })
+    }
   }
 
-  0 < one.whole_words().size == other.whole_words().size
-    and every at, word in one.whole_words() { share_a_spelling(word, other.whole_words()[at]) }
+  joined = @joined_words()
+  spoken = joined else @words
+  if spoken.size != spellings.size { return none }
+  List
+    .filled_by(spoken.size, back => Size(back))
+    .filter(back => not spoken[spoken.size - 1 - back].accepts_any(spellings[back]))
+}
+
+pub fn Sentence.lists_any(self, back: Size, wanted: Set<Text>) -> Bool {
+  claim result == any spelling: Text { wanted.has(spelling) and @lists(back, spelling) }
+
+  joined = @joined_words()
+  spoken = joined else @words
+  spoken.get(spoken.size - 1 - back) is some(word) and word.accepts_any(wanted)
+}
+
+fn Word.accepts_any(self, wanted: Set<Text>) -> Bool {
+  claim result == any spelling: Text { wanted.has(spelling) and is_spelling_of(self, spelling) }
+
+  wanted.has(@spelling) or @variants.any(variant => wanted.has(variant))
 }
 
 pub spec fn Sentence.word_count(self) -> Int { @whole_words().size }
@@ -119,17 +137,6 @@ pub spec fn Sentence.lists(self, back: Int, spelling: Str) -> Bool {
   opaque
 
   @whole_words().get(@word_count() - 1 - back) is some(word) and is_spelling_of(word, spelling)
-}
-
-pub spec fn Sentence.may_end_with(self, spelling: Str) -> Bool {
-  opaque
-
-  @whole_words().last() is some(word) and is_spelling_of(word, spelling)
-}
-
-spec fn share_a_spelling(one: Word, other: Word) -> Bool {
-  is_spelling_of(one, other.spelling)
-    or any variant in other.variants { is_spelling_of(one, variant) }
 }
 
 spec fn is_spelling_of(word: Word, spelling: Str) -> Bool {

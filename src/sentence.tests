@@ -1,3 +1,5 @@
+import ./state { State }
+
 fn marked(text: SentenceText, key_words: KeyWords, variants: [(Spelling, Spellings)]) -> Sentence {
   Sentence(text, "a.wav", key_words, Map.of_pairs(variants))
 }
@@ -26,6 +28,14 @@ test "marking that can't be applied is refused" {
 test "a sentence has at most 30 words" {
   expect marked("la ".repeat(30), ["la"], []).words.size == 30
   expect marked("la ".repeat(31), ["la"], []) fails error.Error { status: 400, .. }
+}
+
+// Whether a bank that has both takes them for the same sentence.
+fn Sentence.sounds_like(self, other: Sentence) -> Bool {
+  var state = State {}
+  state.sentences.insert("one", self)
+  state.sentences.insert("other", Sentence { ..other, recording: "b.wav" })
+  state.has_twin("one")
 }
 
 test "sentences sound alike if each pair of words shares a spelling" {

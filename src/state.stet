@@ -10,7 +10,7 @@ import ./dealing { Turn }
 import ./design { Design }
 import ./editions { Edition }
 import ./roles
-import ./sentence { are_alike, Sentence }
+import ./sentence { Sentence }
 
 pub type Title = Text where 1 <= it.size <= 200
 
@@ -41,7 +41,7 @@ pub SentenceIndexes is store.Indexes<Text, Sentence> {
   fn add_keys(edit self, _id: Text, sentence: Sentence) {
     claim every spelling: Text {
       @last_word.has(spelling)
-        == ((old self).last_word.has(spelling) or sentence.may_end_with(spelling))
+        == ((old self).last_word.has(spelling) or sentence.lists(0, spelling))
     }
 
     @recording.add_unique(sentence.recording)
@@ -60,7 +60,7 @@ pub PoolIndexes is store.Indexes<(Text, Text), Sentence> {
 
     claim every spelling: Text {
       @last_word.has(spelling)
-        == ((old self).last_word.has(spelling) or sentence.may_end_with(spelling))
+        == ((old self).last_word.has(spelling) or sentence.lists(0, spelling))
     }
 
     @sentence.add(key.1)

@@ -11,27 +11,20 @@ pub spec fn State.has_no_twins(self) -> Bool {
 
 // Whether both can be written with the same words.
 spec fn State.are_twins(self, one: Str, other: Str) -> Bool {
-  0 < @word_count(one) == @word_count(other)
-    and every back in 0..@word_count(one) {
-      any spelling: Text { @lists(one, back, spelling) and @lists(other, back, spelling) }
+  0 < @word_count(one) == @word_count(other) and every back in 0..@word_count(one) {
+    any spelling: Text {
+      @lists(one, back, spelling) and @lists(other, back, spelling)
     }
+  }
 }
 
 spec fn State.word_count(self, id: Str) -> Int { @sentences.row(id)?.word_count() else 0 }
 
 // Whether the bank or any study has this spelling for that word of the sentence.
 spec fn State.lists(self, id: Str, back: Int, spelling: Str) -> Bool {
-  (@sentences.row(id) is some(found) and found.lists(back, spelling))
-    or any study: Text { @pools.row((study, id)) is some(found) and found.lists(back, spelling) }
-}
-
-pub spec fn State.has_alike(self, id: Str, sentence: Sentence) -> Bool {
-  (any other: Text {
-    other != id and @sentences.row(other) is some(found) and are_alike(found, sentence)
-  })
-    or any key: (Text, Text) {
-      key.1 != id and @pools.row(key) is some(found) and are_alike(found, sentence)
-    }
+  (@sentences.row(id) is some(found) and found.lists(back, spelling)) or any study: Text {
+    @pools.row((study, id)) is some(found) and found.lists(back, spelling)
+  }
 }
 
 // The index isn't unique, and only new rows are checked, since an older bank may have such a pair.
@@ -43,49 +36,114 @@ fn adds_new_letters(before: State, after: State) -> Bool {
 }
 
 fn adds_no_twins(before: State, after: State) -> Bool {
-  after.sentences.all_changes(before.sentences, (id, _, now) => {
-    not (now is some(sentence) and after.has_twin(id, sentence))
-  })
+  after.sentences.all_changes(before.sentences, (id, _, _) => not after.has_twin(id))
 }
 
-// Whether this sentence is known under some id other than `id`. A study's copy counts, since it may
-// list a spelling that the bank has since dropped.
-pub fn State.has_twin(self, id: Str, sentence: Sentence) -> Bool {
-  claim result == @has_alike(id, sentence)
+// Whether the bank also has this sentence under another id. The studies' copies count, since they
+// may list spellings that the bank has since dropped.
+pub fn State.has_twin(self, id: Str) -> Bool {
+  claim result == any other: Text { other != id and @are_twins(id, other) }
 
-  for spelling in sentence.last_spellings() {
-    if @bank_has_twin(spelling, id, sentence) or @a_study_has_twin(spelling, id, sentence) {
-      return true
+  spellings = @spellings_of(id)
+  endings = spellings.first() else return false
+  prove every other: Text {
+    if @are_twins(id, other) {
+      any ending: Text { endings.has(ending) and @lists(other, 0, ending) }
     }
   }
 
-  false
-}
+  var candidates = Set<Text>()
+  for ending in endings {
+    invariant every done in endings {
+      every other: Text {
+        if not _rest.has(done) and @lists(other, 0, done) { candidates.has(other) }
+      }
+    }
 
-fn State.bank_has_twin(self, last_word: Str, id: Str, sentence: Sentence) -> Bool {
-  claim result == any other: Text {
-    other != id
-      and @sentences.row(other) is some(found)
-      and found.may_end_with(last_word)
-      and are_alike(found, sentence)
+    candidates.add_all(@ending_with(ending))
   }
 
-  ids = @sentences.all_with_key(it => it.last_word, last_word).keys()
-  ids.any(
-    other => other != id and @sentences.read(other, found => found.sounds_like(sentence)) == true
-  )
-}
-
-fn State.a_study_has_twin(self, last_word: Str, id: Str, sentence: Sentence) -> Bool {
-  claim result == any key: (Text, Text) {
-    key.1 != id
-      and @pools.row(key) is some(found)
-      and found.may_end_with(last_word)
-      and are_alike(found, sentence)
+  prove every other: Text {
+    if @are_twins(id, other) { candidates.has(other) }
   }
 
-  keys = @pools.all_with_key(it => it.last_word, last_word).keys()
-  keys.any(key => key.1 != id and @pools.read(key, found => found.sounds_like(sentence)) == true)
+  candidates.any(other => other != id and @can_be_written(other, spellings))
+}
+
+// Returns all that's listed for each of the sentence's words, from the last to the first.
+fn State.spellings_of(self, id: Str) -> List<Set<Text>> {
+  claim result.size == @word_count(id)
+  claim every back, listed in result {
+    every spelling: Text { listed.has(spelling) == @lists(id, back, spelling) }
+  }
+
+  var spellings = @sentences.read(id, found => found.spellings()) else return []
+  copies = @copies_of(id)
+  for done, key in copies {
+    invariant spellings.size == @word_count(id)
+    invariant every back, listed in spellings {
+      every spelling: Text {
+        listed.has(spelling)
+          == ((@sentences.row(id) is some(found) and found.lists(back, spelling))
+            or any each in copies[..done] {
+              @pools.row(each) is some(found) and found.lists(back, spelling)
+            })
+      }
+    }
+
+    more = @pools.read(key, found => found.spellings()) else panic("the index has its key")
+    spellings =
+      List.filled_by(spellings.size, back => spellings[back].union(more.get(back) else Set()))
+  }
+
+  spellings
+}
+
+fn State.copies_of(self, id: Str) -> List<(Text, Text)> {
+  claim every key: (Text, Text) {
+    result.has(key) == (key.1 == id and @pools.row(key) is not none)
+  }
+
+  @pools.all_with_key(it => it.sentence, id).keys()
+}
+
+// Returns the ids of the sentences whose last word may be spelled this way.
+fn State.ending_with(self, spelling: Str) -> Set<Text> {
+  claim every id: Text { result.has(id) == @lists(id, 0, spelling) }
+
+  var ids = Set.of(@sentences.all_with_key(it => it.last_word, spelling).keys())
+  copies = @pools.all_with_key(it => it.last_word, spelling).keys()
+  prove every key: (Text, Text) {
+    copies.has(key) == (@pools.row(key) is some(found) and found.lists(0, spelling))
+  }
+
+  for done, key in copies {
+    invariant every id: Text {
+      ids.has(id)
+        == ((@sentences.row(id) is some(found) and found.lists(0, spelling))
+          or any each in copies[..done] { each.1 == id })
+    }
+
+    ids.add(key.1)
+  }
+
+  ids
+}
+
+// Whether each of the sentence's words has one of these spellings, from the last to the first.
+fn State.can_be_written(self, id: Str, spellings: [Set<Text>]) -> Bool {
+  claim result
+    == (@sentences.row(id) is not none
+      and @word_count(id) == spellings.size
+      and every back, wanted in spellings {
+        any spelling: Text { wanted.has(spelling) and @lists(id, back, spelling) }
+      })
+
+  some(some(unlike)) = @sentences.read(id, found => found.words_unlike(spellings)) else return false
+  copies = @copies_of(id)
+  unlike.all(back => {
+    copies.any(key => @pools.read(key, found => found.lists_any(back, spellings[back])) == true)
+  })
 }
 
 // A change is only checked for the bank's rows that it saves, and this shows that that's enough.
@@ -98,8 +156,8 @@ pub proof fn twins_never_get_in(before: State, after: State) {
 
 spec fn adds_only_new(before: State, after: State) -> Bool {
   every id: Text {
-    if after.sentences.row(id) is some(sentence) and before.sentences.row(id) != sentence {
-      not after.has_alike(id, sentence)
+    if after.sentences.row(id) != before.sentences.row(id) {
+      every other: Text { other == id or not after.are_twins(id, other) }
     }
   }
 }

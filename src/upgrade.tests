@@ -13,8 +13,8 @@ import ./names
 import ./paging { Listing }
 import ./report { ListenerThresholds, MarkedAnswer }
 import ./scenes {
-  add_sentence, admin, enroll_in, marked_answers, log_in, score, start_with_admin, summary,
-  try_answers, try_login, try_to_manage, trials_of,
+  add_sentence, add_sentences, add_study, admin, enroll_in, marked_answers, log_in, score,
+  start_with_admin, summary, try_answers, try_login, try_to_manage, trials_of,
 }
 
 with scenarios
@@ -269,4 +269,16 @@ test "a study that an earlier release made keeps its playlists and its rotation"
 
 test "an email address that joined on an earlier release works as a name" {
   with_data(third_data, bea => names.expect_name_to_work(bea, "ann@example.org"))
+}
+
+test "a pair that mixes two lists' spellings stays as two sentences, and gets no third" {
+  with_data(third_data, bea => {
+    bank = bea.get("/sentences")
+    pair =
+      ["The grey colour faded.", "The gray color faded."].map(text => id_of(bank, "text", text))
+    study = add_study(bea, add_sentences(bea, "blue", 2) + pair).text_at("id")
+    expect trials_of(enroll_in(bea, study, "amy")).count(trial => pair.has(trial.sentence)) == 2
+    expect add_sentence(bea, "The grey color faded.", ["faded"]).status() == 409
+    expect bea.put("/sentences/{pair[1]}/marking", `{"key_words": ["faded"]}`).status() == 409
+  })
 }
