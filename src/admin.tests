@@ -1,4 +1,6 @@
-import server/scenarios { anonymous, as_user, start }
+import json { Json }
+import server/scenarios { TestClient, anonymous, as_user, start }
+import ./paging { Listing }
 import ./scenes {
   admin, appoint_researcher, send_password, sign_up, start_with_admin, try_login, with_server,
 }
@@ -66,6 +68,53 @@ test "starting with the name of someone who has joined doesn't make them an admi
     ann = sign_up("ann")
     start_with_admin(each("ann", "ANN"))
     expect ann.get("/studies").status() == 403 and admin().get("/studies").status() == 200
+  })
+}
+
+data Listed is Json { name: Text, is_admin: Bool }
+
+// Reads every page, and returns each name with whether it's an admin's.
+fn researchers(caller: TestClient, limit: Int = 100) -> List<(Text, Bool)> {
+  var found = List<(Text, Bool)>(), cursor = ""
+  loop {
+    reply = caller.get("/researchers?limit={limit}&from={cursor}")
+    expect reply.status() == 200
+    page = json.decode_strict<Listing<Listed>>(reply.body)
+    found.append(page.items.map(item => (item.name, item.is_admin)))
+    expect 1 <= page.items.size <= limit
+    cursor = page.next else return found
+    expect page.items.size == limit
+  }
+}
+
+test "a new admin finds the researcher whom a thief appointed" {
+  with_server(() => {
+    (_, rex, ann) = (appoint_researcher("qx7mole"), appoint_researcher("rex"), sign_up("ann"))
+    _ = appoint_researcher("sue")
+    expect admin().delete("/researchers/sue").status() == 204
+    start_with_admin("bea")
+    bea = scenes.log_in("bea")
+    for limit in [100, 1, 3] {
+      expect researchers(bea, limit)
+        == [("ada", true), ("qx7mole", false), ("rex", false), ("bea", true)]
+    }
+
+    expect [rex, ann, anonymous()].map(it => it.get("/researchers").status()) == [403, 403, 401]
+    for name in ["ada", "qx7mole"] { expect bea.delete("/researchers/{name}").status() == 204 }
+    expect researchers(bea) == [("rex", false), ("bea", true)]
+    expect bea.post("/researchers", `{"name": "ada"}`).status() == 204
+    expect researchers(bea) == [("ada", false), ("rex", false), ("bea", true)]
+  })
+}
+
+test "dismissing researchers between pages hides none of the rest" {
+  with_server(() => {
+    ada = admin()
+    for name in ["mole", "vole", "rat"] { _ = appoint_researcher(name) }
+    first = ada.get("/researchers?limit=2")
+    expect ada.delete("/researchers/{first.text_at("items.1.name")}").status() == 204
+    expect ada.get("/researchers?limit=2&from={first.text_at("next")}").body
+      == `{"items":[{"name":"vole","is_admin":false},{"name":"rat","is_admin":false}],"next":null}`
   })
 }
 
