@@ -162,3 +162,50 @@ test "whatever the order of starts, only a newer admin dismisses or readmits som
     }
   })
 }
+
+type Event = joins(Name) | step(Step)
+type Events = List<Event> where it.size <= 12
+
+// One is an address, which the library's own lookup would miss.
+fn Name.in_full(self) -> Text {
+  if self is :cy { "cy@lab" } else { @name }
+}
+
+fn Name.signed_in(self) -> TestClient {
+  reply = try_login(@in_full(), "{@in_full()} password")
+  if reply.status() == 200 { as_user(@name).with_login(reply) } else { anonymous() }
+}
+
+// This has no model of who may do what. It finds out by trying.
+test "whatever has happened, every admin is shown just those who can read the bank" (
+  events: Events,
+) {
+  with_server(() => {
+    for event in events {
+      match event {
+        :joins(name) => _ = anonymous()
+          .post("/join", "name={name.in_full()}&password={name.in_full()}+password", :form)
+        :step(:start_as(name)) => start_with_admin(name.in_full())
+        :step(:dismiss(caller, name)) =>
+          _ = caller.signed_in().delete("/researchers/{name.in_full()}")
+        :step(:appoint(caller, name)) => _ = caller.signed_in()
+          .post("/researchers", json.object().put("name", name.in_full()).finish())
+      }
+    }
+
+    var with_access = List<(Text, Bool)>(), admins = List<TestClient>()
+    for name in Name.all {
+      member = name.signed_in()
+      is_admin = member.delete("/researchers/nobody").status() == 404
+      if member.get("/sentences").status() == 200 { with_access.push((name.in_full(), is_admin)) }
+      if is_admin {
+        admins.push(member)
+      } else {
+        expect member.get("/researchers").status() is 401 | 403
+      }
+    }
+
+    expect not admins.is_empty()
+    for member in admins { expect researchers(member, 2).sorted() == with_access }
+  })
+}
