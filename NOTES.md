@@ -28,6 +28,7 @@
 15. Where a sentence stands in a study's list never decides its setting or noise level. A study that
     was made before this rule keeps its rotation.
 16. Whoever can join can be enrolled, and their name works wherever a name is taken.
+17. An admin can find everyone who has a researcher's access.
 
 ## Other rules
 - A listener is an account. Anyone may sign up, but only a researcher enrolls someone in a study, and

@@ -53,6 +53,7 @@ call $ada /studies/$study/results
 | Researcher | `GET /studies/:id/results`, `GET /studies/:id/listeners/:name/answers` | After closing: the results, and one listener's marked answers |
 | Researcher | `GET /studies/:id/thresholds` | After closing: each listener's `name`, how many they `answered`, and the results' `settings` from their answers alone. It's ordered and paged like the study's listeners |
 | Researcher | `GET /studies/:id/comparison?baseline=` | After closing: compares each other setting with this one. `without=NAME`, which may be repeated, leaves a listener out of this reply |
+| Admin | `GET /researchers` | Everyone who's now a researcher or an admin, with their `name` and `is_admin`, in the order that they joined. Listeners and the dismissed are left out |
 | Admin | `POST /researchers`, `DELETE /researchers/:name` | Appoints the member with this `name`, or dismisses a researcher or an earlier admin. The admin is a researcher too |
 | Admin | `POST /password-resets` | Gives the member with this `name` a new `password` |
 
@@ -89,15 +90,19 @@ Its owner changes it with `POST /password`. If a thief has done that first, the 
 **The admin is trusted with listeners' accounts:** they can set a listener's password, and then give
 the answers that are still missing.
 
-If it's an admin's password that the thief has changed:
+If it's an admin's password, the thief may have appointed someone, or taken over another account. So
+an admin who has changed it in time still carries out steps 3 to 5. If the thief has changed it:
 
 1. Restart the server with a new `ADMIN_NAME` and `ADMIN_PASSWORD`, which adds another admin. The
    name has to be one that nobody has, even a listener. Each name is only used once, so a restart
    never resets a password, dismisses anyone or readmits anyone.
 2. Log in as the new admin, and send `DELETE /researchers/:name` with the earlier one's name. Their
    tokens and password stop working at once.
-3. Dismiss anyone whom the thief appointed, and reset any password that they set.
-4. To give the account back to its owner, as a researcher, reset its password first, and then appoint
+3. Read every page of `GET /researchers`, and dismiss anyone who shouldn't be there.
+4. Reset the password of every researcher who stays, and of every earlier admin who does. The thief
+   may have set any of them, and nothing shows which.
+5. Reset the password of any listener whose own has stopped working.
+6. To give the account back to its owner, as a researcher, reset its password first, and then appoint
    them.
 
 An admin gets 403 for dismissing, resetting or appointing themselves or a newer admin. Admins from
@@ -267,6 +272,8 @@ An edition is a version of the marking and the statistics. The third forgives mi
     setting and level about equally often, and any two places get every pair of them.
 16. **Names.** Finding a member by their name is only tested. Email addresses and generated names are
     taken through every route that takes a name.
+17. **Finding researchers.** Only tested: after generated joins, restarts, appointments and dismissals,
+    the list has just those who can read the bank, and only admins can see it.
 
 The proofs about stored data cover every route, and each change is checked against those rules as
 well. They don't cover data that was saved before a rule was added. The proofs about results end

@@ -4,13 +4,16 @@ import json { Json }
 import server/http { Request, Response, Staff }
 import server/members
 import server/saved_state { Tx }
+import server/store
 import server/verbs { Verbs }
+import ./paging { Listing, Wanted }
 import ./roles
 import ./state { database }
 
 pub fn add_routes(edit router: http.Router<Text>) {
   claim before http.Router.adds(_, route, _) { route.entry is :staff }
 
+  router.read("GET /researchers", list)
   router.write("POST /researchers", appoint)
   router.write("DELETE /researchers/:name", dismiss)
   router.with(members.slow, group => group.write("POST /password-resets", reset_password))
@@ -22,6 +25,29 @@ fn admin_permission(caller: Staff<Text>) -> members.Permission {
 }
 
 fn member_named(tx: Tx, name: Str) -> members.Member { error.found(tx.members.any_by_name(name)) }
+
+data Researcher is Json { name: Text, is_admin: Bool }
+
+fn list(caller: Staff<Text>, wanted: Wanted) -> Listing<Researcher> {
+  _ = admin_permission(caller)
+  by_id = researchers_among(database.members().list().items)
+  Listing(by_id.all().page(wanted.from, wanted.limit, (_, researcher) => researcher))
+}
+
+// It returns a table, so that they can be paged like any other list.
+fn researchers_among(everyone: [members.Member]) -> store.Table<Text, Researcher> {
+  var by_id = store.Table<Text, Researcher>()
+  for member in everyone {
+    if member.role >= roles.researcher and not member.disabled {
+      by_id.insert(member.id, Researcher {
+        name: member.name,
+        is_admin: member.role >= roles.admin,
+      })
+    }
+  }
+
+  by_id
+}
 
 data Appointment is Json { name: Text }
 
