@@ -282,3 +282,37 @@ test "a pair that mixes two lists' spellings stays as two sentences, and gets no
     expect bea.put("/sentences/{pair[1]}/marking", `{"key_words": ["faded"]}`).status() == 409
   })
 }
+
+test "a study that closed under the third edition still takes İ for another letter" {
+  with_data(third_data, bea => {
+    study = "/studies/{study_called(bea, "Closed")}"
+    if each(false, true) { expect bea.post("{study}/close", "").status() == 200 }
+    expect bea.get("{study}/results").int_at("confusions.0.count") == 2
+    for at, part in ["results", "listeners/amy/answers", "listeners/bob/answers", "thresholds"] {
+      expect bea.get("{study}/{part}").body == third_replies.utf8_lossy().lines()[2 + at]
+    }
+  })
+}
+
+test "a study that was open under the third edition takes İ for i in its earlier answers" {
+  with_data(third_data, bea => {
+    study = study_called(bea, "Open")
+    expect bea.post("/studies/{study}/close", "").status() == 200
+    for name in ["cat", "dan"] {
+      expect marked_answers(bea, study, name).map(score) == ["2 of 2"]
+    }
+
+    expect bea.get("/studies/{study}/results").json_at("confusions") == "[]"
+  })
+}
+
+test "a sentence that was stored with İ is recognized with i, and earns its key words either way" {
+  with_data(third_data, bea => {
+    for text in ["iki kedi geldi", "iki kedi gel-di"] {
+      expect add_sentence(bea, text, ["kedi"]).status() == 409
+    }
+
+    day = id_of(bea.get("/sentences"), "text", "İyi bir gün.")
+    expect try_answers(bea, day, ["iyi bir gün", "İyi bir gün"]).map(score) == ["2 of 2", "2 of 2"]
+  })
+}
