@@ -84,3 +84,48 @@ test "a broken word is one key word, and what its key pieces accepted still coun
 
   for typed in ["n", "an", "rock'n'role"] { expect count_heard(mark_text(sentence, typed)) == 0 }
 }
+
+// Each of these is the letter i. The last two are İ in two characters, and what's often made of it
+// in lower case.
+const forms_of_i: [Str; 5] = ["i", "I", "İ", "I\u{307}", "i\u{307}"]
+
+type Letter = i(u8) | dotless_i | k | acute | dot_below | apostrophe
+type Letters = List<Letter> where 1 <= it.size <= 3
+type Spoken = List<Letters> where 1 <= it.size <= 5
+
+// Every word ends with an s, so that it's never empty.
+fn spell(letters: Letters, is_plain: Bool) -> Spelling {
+  written = letters.map(letter => match letter {
+    :i(form) => if is_plain { "i" } else { forms_of_i[form % 5] }
+    :dotless_i => "ı"
+    :k => "k"
+    :acute => "\u{301}"
+    :dot_below => "\u{323}"
+    :apostrophe => "'"
+  })
+
+  "{written.join("")}s"
+}
+
+// Its first word is key, and has the variant.
+fn sentence_of(spoken: Spoken, variant: Letters, is_plain: Bool, edition: Edition) -> Sentence {
+  key = spell(spoken[0], is_plain)
+  variants: [(Spelling, Spellings)] = [(key, [spell(variant, is_plain)])]
+  text = spoken.map(word => spell(word, is_plain)).join(" ")
+  Sentence(text, "a.wav", [key], Map.of_pairs(variants), edition)
+}
+
+test "whichever edition stored a sentence, it makes no difference how any i is written" (
+  spoken: Spoken,
+  variant: Letters,
+  typed: Spoken,
+  stored_by: Edition,
+) {
+  stored = sentence_of(spoken, variant, false, stored_by)
+  plain = sentence_of(spoken, variant, true, editions.current)
+  expect stored.letters() == plain.letters() and stored.spellings() == plain.spellings()
+  for answer in [typed, spoken, [variant]] {
+    expect mark_text(stored, answer.map(word => spell(word, false)).join(" "))
+      == mark_text(plain, answer.map(word => spell(word, true)).join(" "))
+  }
+}

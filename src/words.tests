@@ -16,3 +16,15 @@ test "a single word is neither two nor none" {
 
 expect split("don´t `go´", :first) == ["don", "t", "go"]
 expect split("don´t `go´", :second) == ["don't", "go"]
+
+// The capital of ı is I, which is taken for i, since a text doesn't say its language.
+test "every letter but ı is the same as its capital and its small form" {
+  for code in u32(0)..0x2_0000 {
+    char = Char.of(code) else continue
+    others = [unicode.upper_char(char), unicode.lower_char(char)].filter(other => other != char)
+    for other in others {
+      expect (split("a{char}b", editions.current) == split("a{other}b", editions.current))
+        == (char != 'ı')
+    }
+  }
+}
