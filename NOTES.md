@@ -1,9 +1,7 @@
 # Notes
 
 ## Open questions about the spec
-- Should "boykicked" earn both of the key words boy and kicked? The ticket on spaces would let either
-  be earned that way, but SPEC.md says that one typed word earns only one. So it earns one, and that
-  missed space still costs a key word.
+None.
 
 ## Rules that must always hold
 1. No listener ever gets the same sentence twice, even in a later study, in any mix of its listed
@@ -66,6 +64,9 @@
   as one word. That's a key word if any piece was, and only one, because of rule 2. A key piece, such
   as "Pat", still earns it too, and the bank lists that as a variant until it's marked afresh. That
   variant doesn't keep another sentence out of the bank.
+- İ, I and i are one letter, and ı is another, in every study that hadn't closed before they were.
+  That holds for sentences that were already stored. If one has both "İyi" and "iyi", it now has one
+  word twice, so each is a key word if either was, and has the variants of both.
 - Full-width letters are different letters.
 - Extra words cost nothing, up to an answer's 60.
 - A key word is also earned by a split, which is two typed words in a row that spell it, or by a typed

@@ -66,7 +66,8 @@ error has an `error` code and a `message`. To retry a write safely, send an `Ide
 
 A sentence may have 30 words in 300 bytes, with 10 variants of each word, and an answer 60 words in
 400 bytes. A study may have 20 settings, 25 levels, 2,000 sentences, 500 trials in a playlist and
-100,000 in all. The largest takes up to about 10 seconds and 330 MB to report.
+100,000 in all. The largest takes up to about 10 seconds and 330 MB to report, or 25 seconds if an
+earlier release stored its sentences with İ in every word.
 
 To tell whether two sentences are the same, each has all the variants that the bank and any study list
 for it, taken together. A new sentence or marking that would make two the same gets 409. Two that
@@ -114,6 +115,14 @@ An answer is aligned with its sentence so as to credit the most key words in the
 were spoken, whatever their case or punctuation. Trials with no answer are left out. The
 apostrophes ' ‘ ’ ʼ ´ and \` all count alike, but full-width letters are different letters.
 
+A text doesn't say its language, so one rule does for all: İ, I and i are one letter, and ı is another.
+That holds in answers, sentences, key words and variants, but not in members' names. The limits are:
+
+- The Turkish capital of ı is taken for i. So "ışık" has to be listed as a variant of "Işık".
+- ß counts as ss, so "Massen" earns "Maßen".
+- Accents count even in capitals, where French and Greek often drop them.
+- Words need spaces between them, even in Chinese or Thai, apart from the slips below.
+
 **A missed or stray space isn't marked down.** With nothing to list, a key word is also earned in two
 more ways. For "The boy kicked the football":
 
@@ -137,7 +146,7 @@ of words, where a listener who types the whole set in order gets full marks.
 
 A study keeps the marking and the statistics that it closed under. So in one that closed before ´ and
 \` were apostrophes, they still split a word. In one that closed before spaces were forgiven, a missed
-or stray space still loses the key word.
+or stray space still loses the key word. In one that closed before İ was i, they're still different.
 
 - **`settings`** has each setting's key words heard at each level. `threshold_db` is where a straight
   line between the levels on either side first falls through half. A higher level is more noise, so a
@@ -204,9 +213,11 @@ The numbers are those of the rules in NOTES.md. Two gaps apply to many of them:
 - The proofs take the server library's storage and sign-in on trust, and don't rule out a request
   that ends in a 500. To them a listener is an account, so a person with two counts as two people.
 - They begin with the words of a sentence or an answer. Finding those is only tested, which includes
-  ignoring case and punctuation, and joining a word that an earlier release stored in pieces.
+  ignoring case and punctuation, taking İ for i, and reading the words that an earlier release stored
+  in pieces or with İ.
 
-An edition is a version of the marking and the statistics. The third forgives missed and stray spaces.
+An edition is a version of the marking and the statistics. The third forgives missed and stray spaces,
+and the fourth also takes İ for i.
 
 1. **No sentence twice.** Proved: a listener is dealt each of the bank's sentences at most once, across
    all studies, and what they were dealt is never changed or forgotten. A study only deals its own
@@ -247,7 +258,7 @@ An edition is a version of the marking and the statistics. The third forgives mi
    one. Only tested: that an edition reports the same on a later release. Each has to match, byte for
    byte, its first results, thresholds and comparisons for a large messy study and many small ones,
    its marks for answers with slips or old sentences, and the words that it first made of every
-   Unicode character. The server is tested on two earlier releases' data folders too.
+   Unicode character. The server is tested on three earlier releases' data folders too.
 8. **Apostrophes.** Only tested, with every combination of the six, and with any of them anywhere in
    generated text.
 9. **Passwords and admins.** Only tested: who may manage whom, and that replaced passwords, their
@@ -265,9 +276,10 @@ An edition is a version of the marking and the statistics. The third forgives mi
     own answers and thresholds as in rule 3, and all the listeners' counts add up to the results'. Only
     tested: that the pages have each listener just once, in the order of the study's list, and
     `answered`.
-13. **No lower score.** Proved: the third edition credits at least as many key words as the second.
+13. **No lower score.** Proved: given the same words, an edition that forgives spaces credits at least
+    as many key words as the second, which doesn't.
 14. **Same score, same marks.** Proved: if it credits no more, then every mark is the same. For this
-    rule and the last, it's only tested that the two editions find the same words.
+    rule and the last, it's only tested that the editions find the same words, apart from İ.
 15. **The list's order.** Only tested: over many studies of one list, each place in it gets each
     setting and level about equally often, and any two places get every pair of them.
 16. **Names.** Finding a member by their name is only tested. Email addresses and generated names are

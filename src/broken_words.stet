@@ -2,39 +2,18 @@
 // stored that way. Later editions mark whole words, so this joins the pieces as a sentence is read.
 part of sentence
 
-// Returns the sentence with the words that this edition marks.
-pub fn Sentence.marked_by(take self, edition: Edition) -> Sentence {
-  match edition {
-    :second | :third if @may_be_broken() => {
-      joined = @broken_words().map(word => word.joined().accepting(word.key_spellings()))
-      Sentence { ..self, words: joined, split_by: :second }
-    }
-    :first | :second | :third => self
-  }
-}
-
-// Returns the words that sentences are compared by, or none if the stored ones will do. A key piece
-// isn't a spelling of its word here, or "He can swim" would be taken for "He can´t swim".
-fn Sentence.joined_words(self) -> List<Word>? {
-  // The indexes call this for every row as the server starts.
-  claim never panics
-  claim terminates
-
-  if @may_be_broken() { @broken_words().map(word => word.joined()) } else { none }
-}
-
-spec fn Sentence.whole_words(self) -> [Word] {
-  opaque
-
-  // With a plain `else`, the proof of `State.rules` would have to show that memory never runs out.
-  if @joined_words() returns some(joined) { return joined }
-  @words
-}
-
 // `words.split` takes the last two, which are Greek accents, for the first two.
 fn Sentence.may_be_broken(self) -> Bool {
   @split_by is :first and ["´", "`", "\u{1ffd}", "\u{1fef}"].any(accent => @text.contains(accent))
 }
+
+fn Sentence.joined_for_marking(self) -> List<Word> {
+  @broken_words().map(word => word.joined().accepting(word.key_spellings()))
+}
+
+// A key piece isn't a spelling of its word here, or "He can swim" would be taken for "He can´t
+// swim".
+fn Sentence.joined_for_comparing(self) -> List<Word> { @broken_words().map(word => word.joined()) }
 
 data BrokenWord { whole: Text, pieces: List<Piece> }
 

@@ -8,13 +8,21 @@ pub type Edition =
   | first
   | second  // ´ and ` are apostrophes.
   | third   // A key word may be split in two, or run together with its neighbor.
+  | fourth  // İ is the same letter as I and i.
 
 // The edition that studies close under.
-pub const current = Edition.third
+pub const current = Edition.fourth
 
 pub fn Edition.forgives_spaces(self) -> Bool {
   match self {
     :first | :second => false
-    :third => true
+    :third | :fourth => true
+  }
+}
+
+pub fn Edition.has_plain_i(self) -> Bool {
+  match self {
+    :first | :second | :third => false
+    :fourth => true
   }
 }

@@ -31,6 +31,7 @@ const first_characters: [u8] = embed "recorded/first/characters.txt"
 const second_characters: [u8] = embed "recorded/second/characters.txt"
 const third_large: [u8] = embed "recorded/third/large.json"
 const third_digests: [u8] = embed "recorded/third/digests.txt"
+const fourth_characters: [u8] = embed "recorded/fourth/characters.txt"
 
 fn record_of(edition: Edition) -> Record {
   first = Record {
@@ -50,17 +51,20 @@ fn record_of(edition: Edition) -> Record {
     slips: "67e03db6c1569135",
   }
 
+  third = Record {
+    ..second,
+    large: lines_of(third_large),
+    digests: lines_of(third_digests),
+    slips: "27379ffa5110f304",
+    thresholds: "6597cfed0c285c50",
+    comparisons: "fd96a8613a516a2b",
+  }
+
   match edition {
     :first => first
     :second => second
-    :third => Record {
-      ..second,
-      large: lines_of(third_large),
-      digests: lines_of(third_digests),
-      slips: "27379ffa5110f304",
-      thresholds: "6597cfed0c285c50",
-      comparisons: "fd96a8613a516a2b",
-    }
+    :third => third
+    :fourth => Record { ..third, characters: lines_of(fourth_characters) }
   }
 }
 
@@ -143,6 +147,14 @@ test "every character makes the words that it first did" {
   set_time_limit(120s)
   (edition, plane) = (each(Edition.all), each(0..17))
   expect digest_of_words(plane, edition) == record_of(edition).characters[plane]
+}
+
+test "the fourth edition only takes İ differently" {
+  differing = characters_in(0).filter(char => {
+    words.split(made_up.uses_of(char), :fourth) != words.split(made_up.uses_of(char), :third)
+  })
+
+  expect differing == ['İ']
 }
 
 // Not only `words.split` could take a character differently. All planes would take too long here.

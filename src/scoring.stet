@@ -67,18 +67,18 @@ fn mark_for(word: Word, outcome: Outcome, typed: [Text]) -> Mark {
 }
 
 // Forgiving spaces either raises an answer's score, or leaves its marks exactly as they were.
-pub proof fn scores_more_or_keeps_its_marks(spoken: [Word], typed: [Text]) {
+pub proof fn scores_more_or_keeps_its_marks(spoken: [Word], typed: [Text], edition: Edition) {
   require spoken.size <= max_words and every guess in typed { not guess.bytes.has(' ') }
   claim if mark(spoken, typed, :second) returns before {
-    if mark(spoken, typed, :third) returns now {
+    if mark(spoken, typed, edition) returns now {
       now == before or now.count(each => each.is_heard) > before.count(each => each.is_heard)
     }
   }
 
-  alignment.no_score_falls(spoken, typed, :second, :third)
-  if alignment.most_key_words(spoken, typed, :third)
+  alignment.no_score_falls(spoken, typed, :second, edition)
+  if alignment.most_key_words(spoken, typed, edition)
       == alignment.most_key_words(spoken, typed, :second) {
-    alignment.no_outcome_changes(spoken, typed, :second, :third)
+    alignment.no_outcome_changes(spoken, typed, :second, edition)
   }
 }
 

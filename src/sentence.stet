@@ -1,5 +1,5 @@
 // A recorded sentence, and how it's marked: which words are key, and how else each may be spelled.
-part broken_words
+part broken_words, dotted_words
 
 import error
 import ./editions { Edition }
@@ -56,6 +56,39 @@ pub fn Sentence.new(
   Sentence { text, recording, words: marked, split_by: edition }
 }
 
+// Returns the sentence with the words that this edition marks.
+pub fn Sentence.marked_by(take self, edition: Edition) -> Sentence {
+  if edition is not :first and @may_be_broken() {
+    @words = @joined_for_marking()
+    @split_by = :second
+  }
+
+  if edition.has_plain_i() and @may_be_dotted() {
+    @words = undotted(@words)
+    @split_by = :fourth
+  }
+
+  self
+}
+
+// Returns the words that sentences are compared by, or none if the stored ones will do.
+fn Sentence.updated_words(self) -> List<Word>? {
+  // The indexes call this for every row as the server starts.
+  claim never panics
+  claim terminates
+
+  joined = if @may_be_broken() { some(@joined_for_comparing()) } else { none }
+  if @may_be_dotted() { undotted(joined else @words) } else { joined }
+}
+
+spec fn Sentence.whole_words(self) -> [Word] {
+  opaque
+
+  // With a plain `else`, the proof of `State.rules` would have to show that memory never runs out.
+  if @updated_words() returns some(updated) { return updated }
+  @words
+}
+
 pub fn Sentence.key_words(self) -> List<Text> {
   @words.filter(word => word.is_key).map(word => word.spelling)
 }
@@ -63,8 +96,9 @@ pub fn Sentence.key_words(self) -> List<Text> {
 // The words run together, since writers differ on "e-mail", "dogs'" and "ice cream". Only numbers
 // stay apart, so that 1.5 isn't 15.
 pub fn Sentence.letters(self) -> Text {
+  updated = @updated_words()
   var joined = ""
-  for part in @words.flat_map(word => word.spelling.split('\'').list()) {
+  for part in (updated else @words).flat_map(word => word.spelling.split('\'').list()) {
     if is_digit(joined.bytes.last()) and is_digit(part.bytes.first()) { joined.push(' ') }
     joined.add(part)
   }
@@ -78,8 +112,8 @@ fn is_digit(byte: u8?) -> Bool { byte is some('0'..='9') }
 pub fn Sentence.last_spellings(self) -> List<Text> {
   claim every spelling: Text { result.has(spelling) == @lists(0, spelling) }
 
-  joined = @joined_words()
-  last = (joined else @words).last() else return []
+  updated = @updated_words()
+  last = (updated else @words).last() else return []
   [last.spelling] + last.variants
 }
 
@@ -92,8 +126,8 @@ pub fn Sentence.spellings(self) -> List<Set<Text>> {
     }
   }
 
-  joined = @joined_words()
-  (joined else @words).reversed().map(word => Set.of([word.spelling] + word.variants))
+  updated = @updated_words()
+  (updated else @words).reversed().map(word => Set.of([word.spelling] + word.variants))
 }
 
 // Compares its words with these, from the last to the first. Returns how far back each one is that
@@ -108,8 +142,8 @@ pub fn Sentence.words_unlike(self, spellings: [Set<Text>]) -> List<Size>? {
     }
   }
 
-  joined = @joined_words()
-  spoken = joined else @words
+  updated = @updated_words()
+  spoken = updated else @words
   if spoken.size != spellings.size { return none }
   List
     .filled_by(spoken.size, back => Size(back))
@@ -119,8 +153,8 @@ pub fn Sentence.words_unlike(self, spellings: [Set<Text>]) -> List<Size>? {
 pub fn Sentence.lists_any(self, back: Size, wanted: Set<Text>) -> Bool {
   claim result == any spelling: Text { wanted.has(spelling) and @lists(back, spelling) }
 
-  joined = @joined_words()
-  spoken = joined else @words
+  updated = @updated_words()
+  spoken = updated else @words
   spoken.get(spoken.size - 1 - back) is some(word) and word.accepts_any(wanted)
 }
 

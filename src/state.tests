@@ -98,7 +98,11 @@ test "a study only changes by closing" {
 test "a study closes under the current edition, and keeps the one that it closed under" {
   rule = "a study only changes by closing"
   var before = pilot_state()
-  outdated = Study { ..closed_pilot(), closed_under: each(Edition.first, Edition.second) }
+  outdated = Study {
+    ..closed_pilot(),
+    closed_under: each(Edition.first, Edition.second, Edition.third),
+  }
+
   expect broken_rule(before, "rae", state => state.studies.put("pilot", outdated)) == rule
   before.studies.put("pilot", outdated)
   expect broken_rule(before, "rae", close_pilot) == rule

@@ -16,6 +16,8 @@ pub fn split(text: Str, edition: Edition) -> List<Text> {
     }
   }
 
+  if edition.has_plain_i() and has_dot(spaced) { spaced = with_plain_i(spaced) }
+
   var found = List<Text>()
   for part in spaced.words() {
     word = part.trim_chars("'")
@@ -31,17 +33,34 @@ pub fn single(text: Str, edition: Edition) -> Text? {
   word
 }
 
+// Unicode folds İ to an i that's followed by this.
+const dot_above = '\u{307}'
+
+pub fn has_dot(folded: Str) -> Bool { folded.contains("\u{307}") }
+
+// Drops that dot from each i, which may have other accents too.
+pub fn with_plain_i(folded: Str) -> Text {
+  if not has_dot(folded) { return folded }
+  var plain = "", is_on_i = false
+  for char in unicode.nfd(folded).chars {
+    if not is_mark(char) { is_on_i = char == 'i' }
+    if not (is_on_i and char == dot_above) { plain.push_char(char) }
+  }
+
+  unicode.nfc(plain)
+}
+
 // Phones put curly quotes in place of the apostrophe that was typed, and many European keyboards
 // invite an accent.
 fn is_apostrophe(char: Char, edition: Edition) -> Bool {
   match edition {
     :first => char is '\'' | '‘' | '’' | 'ʼ'
-    :second | :third => char is '\'' | '‘' | '’' | 'ʼ' | '´' | '`'
+    :second | :third | :fourth => char is '\'' | '‘' | '’' | 'ʼ' | '´' | '`'
   }
 }
 
 fn is_part_of_word(char: Char) -> Bool {
-  unicode.is_letter(char)
-    or unicode.is_digit(char)
-    or unicode.category(char) is :nonspacing_mark | :spacing_mark
+  unicode.is_letter(char) or unicode.is_digit(char) or is_mark(char)
 }
+
+fn is_mark(char: Char) -> Bool { unicode.category(char) is :nonspacing_mark | :spacing_mark }
