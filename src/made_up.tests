@@ -6,7 +6,7 @@ import random { Rng }
 import server/private_rows { Private }
 import ./design { Design, NoiseLevel, Setting }
 import ./editions { Edition }
-import ./sentence { Sentence, Spelling, Spellings, Variants }
+import ./sentence { KeyWords, Sentence, Spelling, Spellings, Variants }
 import ./state { Answer, Enrollment, State, Study, Trial }
 import ./words
 
@@ -246,6 +246,25 @@ pub fn study_of_slips(edition: Edition) -> State {
 
     typed = transcribe(sentence, 80, edit rng)
     (sentence, with_slips(typed, edit rng))
+  })
+
+  study_of_answers(answers, edition)
+}
+
+const dotted: List<Text> = ["İyi", "iyi", "IYI", "ıyı", "İzmir´e", "İzmir'e", "İ\u{301}p", "íp", "kedi"]
+
+// Its sentences were stored by the first edition, which kept İ apart from i.
+pub fn study_of_dotted_sentences(edition: Edition) -> State {
+  var rng = random.new(0)
+  answers = List.filled_by(2_000, _ => {
+    spoken = List.filled_by(rng.between(1, 6), _ => pick(dotted, edit rng))
+    stored = words.split(spoken.join(" "), :first)
+    variant = pick(words.split(pick(dotted, edit rng), :first), edit rng)
+    variants: [(Spelling, Spellings)] = [(pick(stored, edit rng), [variant])]
+    key_words: KeyWords = [pick(stored, edit rng)]
+    typed = spoken.map(word => if rng.below(2) == 0 { word } else { pick(dotted, edit rng) })
+    sentence = Sentence(spoken.join(" "), "a.wav", key_words, Map.of_pairs(variants), :first)
+    (sentence, typed.join(" "))
   })
 
   study_of_answers(answers, edition)

@@ -20,6 +20,7 @@ data Record {
   digests: List<Text>,
   characters: List<Text>,
   broken_sentences: Text,
+  dotted_sentences: Text,
   slips: Text,
   thresholds: Text,
   comparisons: Text,
@@ -39,6 +40,7 @@ fn record_of(edition: Edition) -> Record {
     digests: lines_of(first_digests),
     characters: lines_of(first_characters),
     broken_sentences: "82dc208bf93604b9",
+    dotted_sentences: "7f8086f36519b6db",
     slips: "bced93d3a9b7844a",
     thresholds: "20810f29a58671d5",
     comparisons: "8a2bc6c292fbe7f8",
@@ -48,6 +50,7 @@ fn record_of(edition: Edition) -> Record {
     ..first,
     characters: lines_of(second_characters),
     broken_sentences: "1223083b25a378af",
+    dotted_sentences: "83ac60337fd63335",
     slips: "67e03db6c1569135",
   }
 
@@ -64,7 +67,11 @@ fn record_of(edition: Edition) -> Record {
     :first => first
     :second => second
     :third => third
-    :fourth => Record { ..third, characters: lines_of(fourth_characters) }
+    :fourth => Record {
+      ..third,
+      characters: lines_of(fourth_characters),
+      dotted_sentences: "a788c3401d90b393",
+    }
   }
 }
 
@@ -115,6 +122,12 @@ test "sentences that were stored with broken words are reported as they first we
   edition = each(Edition.all)
   expect digest(replies(made_up.study_of_broken_sentences(edition)))
     == record_of(edition).broken_sentences
+}
+
+test "sentences that were stored with İ are reported as they first were" {
+  edition = each(Edition.all)
+  expect digest(replies(made_up.study_of_dotted_sentences(edition)))
+    == record_of(edition).dotted_sentences
 }
 
 test "answers with missed and stray spaces are reported as they first were" {

@@ -129,3 +129,10 @@ test "whichever edition stored a sentence, it makes no difference how any i is w
       == mark_text(plain, answer.map(word => spell(word, true)).join(" "))
   }
 }
+
+test "a word that was stored both broken and dotted is one key word" {
+  sentence = Sentence("İzmir´e gitti", "a.wav", ["İzmir"], Map(), :first)
+  for typed in ["İzmir´e", "izmir'e", "IZMIR", "izmir"] {
+    expect mark_text(sentence, typed).map(each => each.is_heard) == [true]
+  }
+}
