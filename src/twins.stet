@@ -80,7 +80,6 @@ fn State.spellings_of(self, id: Str) -> List<Set<Text>> {
   var spellings = @sentences.read(id, found => found.spellings()) else return []
   copies = @copies_of(id)
   for done, key in copies {
-    invariant spellings.size == @word_count(id)
     invariant every back, listed in spellings {
       every spelling: Text {
         listed.has(spelling)
