@@ -251,7 +251,17 @@ pub fn study_of_slips(edition: Edition) -> State {
   study_of_answers(answers, edition)
 }
 
-const dotted: List<Text> = ["İyi", "iyi", "IYI", "ıyı", "İzmir´e", "İzmir'e", "İ\u{301}p", "íp", "kedi"]
+const dotted: List<Text> = [
+  "İyi",
+  "iyi",
+  "IYI",
+  "ıyı",
+  "İzmir´e",
+  "İzmir'e",
+  "İ\u{301}p",
+  "íp",
+  "kedi",
+]
 
 // Its sentences were stored by the first edition, which kept İ apart from i.
 pub fn study_of_dotted_sentences(edition: Edition) -> State {
