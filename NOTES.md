@@ -1,7 +1,9 @@
 # Notes
 
 ## Open questions about the spec
-None.
+- If an earlier release let in two sentences that now count as the same, should their key words still
+  be open to change? They stay unlinked, but a new marking is compared like any other. So it gets 409
+  while they'd still be the same, even if it adds no variant.
 
 ## Rules that must always hold
 1. No listener ever gets the same sentence twice, even in a later study, in any mix of its listed
@@ -46,7 +48,7 @@ None.
   different hyphen.
 - Two sentences that studies already have can't be linked. The variant that would do it is refused.
 - If an earlier release let in two sentences that now count as the same, both stay, and a listener can
-  be dealt both. A new marking for either is refused if they'd still be the same with it.
+  be dealt both.
 - A sentence counts as given once it's dealt, even if it's never played or answered.
 - A variant that a study has keeps that spelling of the sentence out of the bank, even after the
   variant is dropped. The study still marks answers by its own list alone.

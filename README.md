@@ -79,8 +79,8 @@ out to be the same, a listener can still be dealt both, so leave both out of lat
 The order of a study's `sentences` doesn't matter. They're spread evenly over the settings and levels
 by chance, afresh for each study. Each then moves on to another setting or level whenever it's dealt.
 
-**Studies that were made before this rule keep their playlists and their rotation,** even for
-listeners who are enrolled now. There, the list's order decided where each sentence began. So if the
+**A study that an earlier release made keeps its playlists and its rotation,** even for listeners
+who are enrolled now. There, the list's order decided where each sentence began. So if the
 list had a pattern, such as two talkers by turns, one setting may have had the harder sentences, and a
 benefit may not be real. The playlists show which recordings each setting got. If they differ in
 kind, make a new study.
