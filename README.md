@@ -69,10 +69,26 @@ A sentence may have 30 words in 300 bytes, with 10 variants of each word, and an
 100,000 in all. The largest takes up to about 10 seconds and 330 MB to report, or 25 seconds if an
 earlier release stored its sentences with İ in every word.
 
-To tell whether two sentences are the same, each has all the variants that the bank and any study list
-for it, taken together. A new sentence or marking that would make two the same gets 409. Two that
-studies already have can't be linked, and nor can a pair that an earlier release let in. If they turn
-out to be the same, a listener can still be dealt both, so leave both out of later studies.
+Two sentences are the same if they have the same recording, or the same letters apart from case, spaces
+and punctuation, or the same words apart from variants. For that, each has all the variants that the
+bank and any study list for it, taken together, even those that the bank has since dropped. Any other
+difference makes a new sentence, such as an unlisted "2" for "two", a variant along with a different
+hyphen, or the break between the digits of "1.5".
+
+A new sentence or marking that would make two the same gets 409. So two that studies already have can't
+be linked. If they turn out to be the same, a listener can still be dealt both, so leave both out of
+later studies.
+
+If an earlier release let in two sentences that now count as the same, both stay, and a listener can be
+dealt both. A new marking for either gets 409 while they'd still be the same, even if it only changes
+key words.
+
+There are two known gaps:
+
+- The bank ignores a break between digits other than 0 to 9. So it takes both "Take bus 1.5 now" and
+  "Take bus 15 now", but refuses "Take bus १५ now" once it has "Take bus १.५ now".
+- A listener who's appointed as a researcher can finish sending an answer that they began before, and
+  by then they can read the sentence.
 
 ## How sentences are dealt
 
@@ -133,8 +149,8 @@ more ways. For "The boy kicked the football":
 
 - A listed variant does as well as the word itself, for the key word and for its neighbor.
 - The two ways don't combine, so "thefoot ball" doesn't earn "football".
-- A break between two digits still matters, so "1 5" isn't "15", and "930" isn't "9 30". So does an
-  apostrophe: "we ll" isn't "we'll".
+- A break between two digits still matters, in any script, so "1 5" isn't "15", and "930" isn't
+  "9 30". So does an apostrophe: "we ll" isn't "we'll".
 - One typed word still earns only one key word, so "boykicked" earns one of the two.
 - Such a key word is heard like any other, and isn't a confusion. Its mark's `typed` is what earned
   it, such as "theboy" or "foot ball".
@@ -276,15 +292,14 @@ and the fourth also takes İ for i.
     own answers and thresholds as in rule 3, and all the listeners' counts add up to the results'. Only
     tested: that the pages have each listener just once, in the order of the study's list, and
     `answered`.
-13. **No lower score.** Proved: given the same words, an edition that forgives spaces credits at least
-    as many key words as the second, which doesn't.
-14. **Same score, same marks.** Proved: if it credits no more, then every mark is the same. For this
-    rule and the last, it's only tested that the editions find the same words, apart from İ.
-15. **The list's order.** Only tested: over many studies of one list, each place in it gets each
+13. **Forgiving spaces.** Proved: given the same words, an edition that forgives spaces either credits
+    more key words than the second, which doesn't, or gives exactly the same marks. Only tested: that
+    the editions find the same words, apart from İ.
+14. **The list's order.** Only tested: over many studies of one list, each place in it gets each
     setting and level about equally often, and any two places get every pair of them.
-16. **Names.** Finding a member by their name is only tested. Email addresses and generated names are
+15. **Names.** Finding a member by their name is only tested. Email addresses and generated names are
     taken through every route that takes a name.
-17. **Finding researchers.** Only tested: after generated joins, restarts, appointments and dismissals,
+16. **Finding researchers.** Only tested: after generated joins, restarts, appointments and dismissals,
     the list has just those who can read the bank, and only admins can see it.
 
 The proofs about stored data cover every route, and each change is checked against those rules as
