@@ -11,7 +11,7 @@ with scenarios
 test "a new password ends the old one and its tokens, and the listener keeps their playlist" {
   with_server(() => {
     (ada, ann, again) = (admin(), sign_up("ann"), scenes.log_in("ann"))
-    study = add_study(ada, add_sentences(ada, "red", 4)).text_at("id")
+    study = add_study(ada, add_sentences(ada, "red", 4))
     _ = enroll_in(ada, study, "ann")
     expect send_answer(ann, study, 1, "the red fox").status() == 204
     playlist = ann.get("/playlists/{study}").body

@@ -1,5 +1,5 @@
 import server/scenarios { anonymous }
-import ./scenes { add_sentence, add_sentences, add_study, admin, sign_up, with_server }
+import ./scenes { add_sentence, add_sentences, admin, post_study, sign_up, with_server }
 
 with scenarios
 
@@ -74,7 +74,7 @@ test "a sentence that a study has is still recognized after its variants are dro
   with_server(() => {
     ada = admin()
     id = ada.post("/sentences", grey_cat).text_at("id")
-    expect add_study(ada, add_sentences(ada, "red", 3) + [id]).status() == 201
+    expect post_study(ada, add_sentences(ada, "red", 3) + [id]).status() == 201
     expect ada.put("/sentences/{id}/marking", `{"key_words": ["cat"]}`).status() == 200
     expect add_sentence(ada, "The gray cat sat.", ["cat"]).status() == 409
   })

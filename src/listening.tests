@@ -1,13 +1,15 @@
 import tasks
 import server/scenarios { TestClient, checkpoint }
-import ./scenes { add_sentences, add_study, admin, enroll_in, send_answer, sign_up, with_server }
+import ./scenes {
+  add_sentences, add_study, admin, close_study, enroll_in, send_answer, sign_up, with_server,
+}
 
 with scenarios
 
 // Returns Ann, and the id of a study that she's enrolled in.
 fn ann_in_a_study() -> (TestClient, Text) {
   (ada, ann) = (admin(), sign_up("ann"))
-  study = add_study(ada, add_sentences(ada, "red", 4)).text_at("id")
+  study = add_study(ada, add_sentences(ada, "red", 4))
   expect enroll_in(ada, study, "ann").status() == 201
   (ann, study)
 }
@@ -32,7 +34,7 @@ test "a listener's playlists come a page at a time, each with its own progress" 
   with_server(() => {
     (ann, first) = ann_in_a_study()
     ada = admin()
-    second = add_study(ada, add_sentences(ada, "blue", 4)).text_at("id")
+    second = add_study(ada, add_sentences(ada, "blue", 4))
     expect enroll_in(ada, second, "ann").status() == 201
     expect send_answer(ann, second, 4, "fox").status() == 204
 
@@ -57,7 +59,7 @@ test "an answer needs a trial of the caller's own, in an open study" {
 
     expect send_answer(ann, study, 1, "a".repeat(401)).status() == 400
     expect send_answer(ann, study, 1, "a ".repeat(61)).status() == 400
-    _ = admin().post("/studies/{study}/close", "")
+    close_study(admin(), study)
     expect send_answer(ann, study, 1, "fox").text_at("error") == "study_closed"
   })
 }

@@ -5,8 +5,8 @@ import server/request_search
 import server/scenarios { Reply, TestClient, anonymous }
 import server/two_worlds
 import ./scenes {
-  add_sentence, add_sentences, add_study, admin, appoint_researcher, send_password, enroll_in,
-  log_in, send_answer, sign_up, with_server,
+  add_sentence, add_sentences, add_study, admin, appoint_researcher, close_study, enroll_in, log_in,
+  post_study, send_answer, send_password, Setup, sign_up, with_server,
 }
 
 with scenarios
@@ -22,14 +22,14 @@ fn set_up_customer(name: Str) -> Customer {
   sentence = ada.post("/sentences", body.finish()).text_at("id")
   _ = ada.put("/sentences/{sentence}/marking", marking.finish())
 
-  study = add_study(ada, add_sentences(ada, name, 4)).text_at("id")
+  study = add_study(ada, add_sentences(ada, name, 4))
   _ = enroll_in(ada, study, name)
   _ = send_answer(listener, study, 1, "{name} fox")
 
-  closed = add_study(ada, add_sentences(ada, "{name}ish", 4)).text_at("id")
+  closed = add_study(ada, add_sentences(ada, "{name}ish", 4))
   _ = enroll_in(ada, closed, name)
   _ = send_answer(listener, closed, 1, "{name} box")
-  _ = ada.post("/studies/{closed}/close", "")
+  close_study(ada, closed)
   Customer {
     people: [listener],
     staff: [ada],
@@ -73,26 +73,18 @@ test "a listener can't tell what was said or whether they were right, even after
       () => add_sentence(ada, "The blue hen sang", ["hen"]),
       () => add_sentence(ada, "A tall boy waved back", ["boy", "waved"]),
     )
-    study = add_study(ada, add_sentences(ada, "red", 3) + [secret.text_at("id")]).text_at("id")
+    study = add_study(ada, add_sentences(ada, "red", 3) + [secret.text_at("id")])
     _ = enroll_in(ada, study, "ann")
     for position in 1..=4 { _ = send_answer(ann, study, position, "the blue hen sang") }
     try_changes(ann, secret.text_at("id"))
-    if is_closed { _ = ada.post("/studies/{study}/close", "") }
+    if is_closed { close_study(ada, study) }
   })
-}
-
-// Each design has four trials, so it's only what they are that differs.
-fn add_design(researcher: TestClient, design: Str, sentences: List<Text>) -> Reply {
-  fields = `"title": "Pilot", "sentences": ` + json.encode(sentences)
-  reply = researcher.post("/studies", "\{{fields}, {design}}")
-  expect reply.int_at("playlist_size") == 4
-  reply
 }
 
 // Ann has to be able to try a new answer, a second one and one that comes too late.
 fn answer_some(ada: TestClient, ann: TestClient, study: Str, is_closed: Bool) {
   for position in [1, 3, 3, 5] { _ = send_answer(ann, study, position, "the red fox") }
-  if is_closed { _ = ada.post("/studies/{study}/close", "") }
+  if is_closed { close_study(ada, study) }
   _ = send_answer(ann, study, 2, "the red fox")
 }
 
@@ -102,16 +94,15 @@ test "a listener can't tell a study's settings or noise levels, or how many it h
   two_worlds.run(with_server, worlds => {
     (ada, ann) = (admin(), sign_up("ann"))
     sentences = add_sentences(ada, "red", 4)
+
+    // Both designs have four trials, so it's only what they are that differs.
     secret = worlds.secretly_either(
       owner: ada,
       outsiders: [ann, anonymous()],
-      () => add_design(
-        ada,
-        `"settings": ["off", "strong"], "noise_levels_db": [55, 70]`,
-        sentences,
-      ),
-      () => add_design(ada, `"settings": ["mild"], "noise_levels_db": [-3, 0, 3.5, 6]`, sentences),
+      () => post_study(ada, sentences, Setup { settings: ["off", "strong"], levels: [55, 70] }),
+      () => post_study(ada, sentences, Setup { settings: ["mild"], levels: [-3, 0, 3.5, 6] }),
     )
+    expect secret.int_at("playlist_size") == 4
     expect enroll_in(ada, secret.text_at("id"), "ann").status() == 201
     try_changes(ann, sentences[0])
     answer_some(ada, ann, secret.text_at("id"), is_closed)
@@ -125,7 +116,7 @@ test "a listener can't tell which setting, level or sentence a trial has" {
   two_worlds.run(with_server, worlds => {
     (ada, ann, _) = (admin(), sign_up("ann"), sign_up("bob"))
     sentences = add_sentences(ada, "red", 4)
-    study = add_study(ada, sentences).text_at("id")
+    study = add_study(ada, sentences)
     _ = worlds.secretly_either(
       owner: ada,
       outsiders: [ann, anonymous()],
@@ -145,7 +136,7 @@ test "until closing, not even the admin can tell what was typed" {
     worlds => {
       (ada, ann, bob) = (admin(), sign_up("ann"), sign_up("bob"))
       sentences = add_sentences(ada, "red", 4)
-      study = add_study(ada, sentences).text_at("id")
+      study = add_study(ada, sentences)
       for name in ["ann", "bob"] { expect enroll_in(ada, study, name).status() == 201 }
       _ = worlds.secretly_either(
         owner: ann,

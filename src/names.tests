@@ -2,7 +2,8 @@
 import json
 import server/scenarios { TestClient, anonymous, as_user }
 import ./scenes {
-  add_sentences, add_study, admin, enroll_in, marked_answers, send_answer, try_login, with_server,
+  add_sentences, add_study, admin, close_study, enroll_in, marked_answers, send_answer, try_login,
+  with_server,
 }
 
 with scenarios
@@ -17,12 +18,12 @@ pub fn expect_name_to_work(ada: TestClient, name: Str) {
   expect ada.post("/password-resets", reset.finish()).status() == 204
   listener = as_user("listener").with_login(try_login(name, "a new password"))
 
-  study = add_study(ada, add_sentences(ada, "blue", 4)).text_at("id")
+  study = add_study(ada, add_sentences(ada, "blue", 4))
   playlist = enroll_in(ada, study, name)
   expect playlist.status() == 201
   expect enroll_in(ada, study, "nobody@example.org").status() == 404
   expect send_answer(listener, study, 1, "the blue fox").status() == 204
-  expect ada.post("/studies/{study}/close", "").status() == 200
+  close_study(ada, study)
 
   escaped = name.percent_encode()
   expect ada.get("/studies/{study}/listeners/{escaped}").body == playlist.body

@@ -1,38 +1,26 @@
 import json
 import server/scenarios { TestClient, anonymous, power_loss, start }
 import ./scenes {
-  add_sentence, add_sentences, add_study, admin, enroll_in, log_in, score, send_answer, sign_up,
-  try_answers, with_server,
+  add_sentence, add_sentences, add_study, admin, close_study, enroll_in, log_in, mark_answers,
+  score, send_answer, Setup, sign_up, take_part, with_server,
 }
 
 with scenarios
 
-// Enrolls a new listener, who types what `hear` returns for each setting and level, or else skips
-// it.
-fn take_part(ada: TestClient, study: Str, name: Str, hear: fn(Str, Str) -> Text?) {
-  listener = sign_up(name)
-  playlist = enroll_in(ada, study, name)
-  for at in 0..playlist.int_at("trials.size") {
-    setting = playlist.text_at("trials.{at}.setting")
-    typed = hear(setting, playlist.json_at("trials.{at}.noise_db")) else continue
-    expect send_answer(listener, study, at + 1, typed).status() == 204
-  }
-}
-
 test "closing unseals the results, with a threshold only for the setting that crosses half" {
   with_server(() => {
     ada = admin()
-    study = add_study(ada, add_sentences(ada, "red", 4)).text_at("id")
+    study = add_study(ada, add_sentences(ada, "red", 4))
     for (name, in_loud_noise) in [("ann", "a red box"), ("bob", "")] {
-      take_part(ada, study, name, (setting, level) => {
-        if setting == "off" and level == "70.0" { in_loud_noise } else { "The RED fox!" }
+      take_part(ada, study, name, trial => {
+        if trial.setting == "off" and trial.noise_db == 70 { in_loud_noise } else { "The RED fox!" }
       })
     }
 
-    take_part(ada, study, "cat", (_, _) => none)
+    take_part(ada, study, "cat", _ => none)
     expect ada.get("/studies/{study}/results").text_at("error") == "study_open"
     expect ada.get("/studies/{study}/listeners/ann/answers").text_at("error") == "study_open"
-    _ = ada.post("/studies/{study}/close", "")
+    close_study(ada, study)
 
     results = ada.get("/studies/{study}/results")
     expect results.int_at("listeners") == 3
@@ -56,12 +44,12 @@ test "nothing that happens after closing changes a study's results or marked ans
   with_server(() => {
     ada = admin()
     sentences = add_sentences(ada, "grey", 8)
-    study = add_study(ada, sentences).text_at("id")
+    study = add_study(ada, sentences)
     for name in ["ann", "bob"] {
-      take_part(ada, study, name, (setting, _) => if setting == "off" { "gray fox" } else { none })
+      take_part(ada, study, name, trial => if trial.setting == "off" { "gray fox" } else { none })
     }
 
-    _ = ada.post("/studies/{study}/close", "")
+    close_study(ada, study)
     reported = ["results", "listeners/ann/answers", "listeners/bob/answers"].map(part => {
       reply = ada.get("/studies/{study}/{part}")
       expect reply.status() == 200
@@ -73,7 +61,7 @@ test "nothing that happens after closing changes a study's results or marked ans
       expect ada.put("/sentences/{id}/marking", marking).status() == 200
     }
 
-    later = add_study(ada, sentences).text_at("id")
+    later = add_study(ada, sentences)
     expect enroll_in(ada, later, "ann").status() == 201
     ann = log_in("ann")
     for position in 1..=4 {
@@ -81,7 +69,7 @@ test "nothing that happens after closing changes a study's results or marked ans
       expect send_answer(ann, study, position, "grey fox").status() == 409
     }
 
-    expect ada.post("/studies/{later}/close", "").status() == 200
+    close_study(ada, later)
     expect ada.post("/researchers", `{"name": "bob"}`).status() == 204
     expect ada.delete("/researchers/bob").status() == 204
     for (part, body) in reported { expect ada.get("/studies/{study}/{part}").body == body }
@@ -91,8 +79,8 @@ test "nothing that happens after closing changes a study's results or marked ans
 test "a study that nobody joined has no thresholds" {
   with_server(() => {
     (ada, _) = (admin(), sign_up("ann"))
-    study = add_study(ada, add_sentences(ada, "red", 4)).text_at("id")
-    _ = ada.post("/studies/{study}/close", "")
+    study = add_study(ada, add_sentences(ada, "red", 4))
+    close_study(ada, study)
     expect ada.get("/studies/{study}/results").text_at("settings.0.reason") == "no_answers"
     expect ada.get("/studies/{study}/listeners/ann/answers").status() == 404
   })
@@ -102,17 +90,17 @@ test "a study accepts the variants that were listed when it began" {
   with_server(() => {
     ada = admin()
     sentences = add_sentences(ada, "grey", 4)
-    earlier = add_study(ada, sentences).text_at("id")
+    earlier = add_study(ada, sentences)
     marking = `{"key_words": ["grey", "fox"], "variants": {"grey": ["gray"]}}`
     for id in sentences {
       expect ada.put("/sentences/{id}/marking", marking).status() == 200
     }
 
-    later = add_study(ada, sentences).text_at("id")
+    later = add_study(ada, sentences)
 
     for (study, name, is_heard) in [(earlier, "ann", false), (later, "bob", true)] {
-      take_part(ada, study, name, (_, _) => "The gray")
-      _ = ada.post("/studies/{study}/close", "")
+      take_part(ada, study, name, _ => "The gray")
+      close_study(ada, study)
       answers = ada.get("/studies/{study}/listeners/{name}/answers")
       expect answers.text_at("answers.0.typed") == "The gray"
       expect answers.json_at("answers.0.marks")
@@ -128,12 +116,12 @@ test "results name the common confusions, and the sentence that only needed gues
   with_server(() => {
     ada = admin()
     easy = add_sentence(ada, "Happy birthday", ["happy", "birthday"]).text_at("id")
-    study = add_study(ada, add_sentences(ada, "red", 3) + [easy]).text_at("id")
+    study = add_study(ada, add_sentences(ada, "red", 3) + [easy])
     for name in ["ann", "bob", "cat", "dee"] {
-      take_part(ada, study, name, (_, _) => "the rod box, happy birthday")
+      take_part(ada, study, name, _ => "the rod box, happy birthday")
     }
 
-    _ = ada.post("/studies/{study}/close", "")
+    close_study(ada, study)
     results = ada.get("/studies/{study}/results")
     expect results.json_at("confusions")
       == `[{"key_word":"fox","typed":"box","count":12},{"key_word":"red","typed":"rod","count":12}]`
@@ -153,12 +141,12 @@ test "an answer earns credit with ´ or ` for its apostrophes, and is shown as i
       "they don`t like tom`s dog",
       "they dont like toms dog",
     ]
-    marked = try_answers(ada, dog.text_at("id"), typed)
+    marked = mark_answers(ada, dog.text_at("id"), typed)
     expect marked.map(score) == ["4 of 4", "4 of 4", "2 of 4"]
     for at, answer in marked { expect answer.typed == typed[at] }
 
     tin = add_sentence(ada, "The tin was hot.", ["tin", "hot"])
-    expect try_answers(ada, tin.text_at("id"), ["the `tin´ was hot"]).map(score) == ["2 of 2"]
+    expect mark_answers(ada, tin.text_at("id"), ["the `tin´ was hot"]).map(score) == ["2 of 2"]
   })
 }
 
@@ -167,14 +155,14 @@ test "a sentence and its key words may have ´ for an apostrophe" {
     ada = admin()
     cup = add_sentence(ada, "Ben´s cup isn´t full.", ["Ben´s", "cup"])
     expect cup.status() == 201
-    expect try_answers(ada, cup.text_at("id"), ["ben's cup", "ben cup"]).map(score)
+    expect mark_answers(ada, cup.text_at("id"), ["ben's cup", "ben cup"]).map(score)
       == ["2 of 2", "1 of 2"]
     expect add_sentence(ada, "Ben's cup isn't full.", ["cup"]).status() == 409
   })
 }
 
-// How many key words a listener hears at 60 dB and at 70 dB, under each setting in turn. A 0 is an
-// empty answer.
+// How many key words a listener hears at each level, from the quietest, under each setting in turn.
+// A 0 is an empty answer.
 type Heard = List<Int>
 
 const no_answer = -1
@@ -188,31 +176,26 @@ const six_listeners: List<(Text, Heard)> = [
   ("fay", [4, no_answer, 4, 0]),
 ]
 
-// Sets up a study whose sentences each have four key words, in which these listeners take part.
-// Returns its path.
-fn run_study(ada: TestClient, settings: List<Text>, listeners: [(Text, Heard)]) -> Text {
+const off_and_on = Setup { settings: ["off", "on"], levels: [60, 70] }
+
+// Returns the id of a study that these listeners have taken part in, and that's still open. Each of
+// its sentences has four key words.
+fn study_heard_by(ada: TestClient, listeners: [(Text, Heard)], setup: Setup = off_and_on) -> Text {
   key_words: List<Text> = ["big", "red", "fox", "ran"]
-  sentences = List.filled_by(2 * settings.size, at => {
+  conditions =
+    setup.settings.flat_map(setting => setup.levels.map(level => "{setting} {level.to_fixed(1)}"))
+  sentences = List.filled_by(conditions.size, at => {
     add_sentence(ada, "Big red fox {at} ran", key_words).text_at("id")
   })
 
-  design = json.object().put("settings", settings).put("noise_levels_db", [60, 70])
-  body = design.put("title", "Pilot").put("sentences", sentences)
-  study = ada.post("/studies", body.finish()).text_at("id")
+  study = add_study(ada, sentences, setup)
   for (name, heard) in listeners {
-    take_part(ada, study, name, (setting, level) => {
-      place = settings.find(setting) else panic("it's one of the study's")
-      count = heard[2 * place + if level == "70.0" { 1 } else { 0 }]
-      if count == no_answer { none } else { key_words[..count].join(" ") }
+    take_part(ada, study, name, trial => {
+      at = conditions.find("{trial.setting} {trial.noise_db}") else panic("it's one of the study's")
+      if heard[at] == no_answer { none } else { key_words[..heard[at]].join(" ") }
     })
   }
 
-  "/studies/{study}"
-}
-
-fn closed_study(ada: TestClient, settings: List<Text>, listeners: [(Text, Heard)]) -> Text {
-  study = run_study(ada, settings, listeners)
-  expect ada.post("{study}/close", "").status() == 200
   study
 }
 
@@ -232,13 +215,14 @@ fn thresholds_in(page: scenarios.Reply) -> List<Text> {
 test "thresholds and comparisons are only for researchers, once the study has closed" {
   with_server(() => {
     ada = admin()
-    study = run_study(ada, ["off", "on"], six_listeners)
+    study = study_heard_by(ada, six_listeners)
     part = each("thresholds", "comparison?baseline=off")
     for status in [409, 200] {
-      statuses = [ada, log_in("ann"), anonymous()].map(it => it.get("{study}/{part}").status())
+      statuses =
+        [ada, log_in("ann"), anonymous()].map(it => it.get("/studies/{study}/{part}").status())
       expect statuses == [status, 403, 401]
       expect ada.get("/studies/unknown/{part}").status() == 404
-      expect ada.post("{study}/close", "").status() == 200
+      close_study(ada, study)
     }
   })
 }
@@ -246,8 +230,9 @@ test "thresholds and comparisons are only for researchers, once the study has cl
 test "each listener's thresholds come from their own answers" {
   with_server(() => {
     ada = admin()
-    study = closed_study(ada, ["off", "on"], six_listeners)
-    all = ada.get("{study}/thresholds")
+    study = study_heard_by(ada, six_listeners)
+    close_study(ada, study)
+    all = ada.get("/studies/{study}/thresholds")
     expect thresholds_in(all).sorted() == [
       "ann 4 63.3 66.7",
       "bob 4 65.0 66.7",
@@ -264,7 +249,7 @@ test "each listener's thresholds come from their own answers" {
         + `{"noise_db":60.0,"key_words_heard":4,"key_words":4},`
         + `{"noise_db":70.0,"key_words_heard":0,"key_words":0}]}`
 
-    results = ada.get("{study}/results")
+    results = ada.get("/studies/{study}/results")
     expect results.json_at("settings.0.threshold_db") == "64.5"
     expect results.json_at("settings.1.threshold_db") == "66.5"
   })
@@ -273,11 +258,12 @@ test "each listener's thresholds come from their own answers" {
 test "thresholds are ordered and paged like the study's list of listeners" {
   with_server(() => {
     ada = admin()
-    study = closed_study(ada, ["off", "on"], six_listeners.reversed())
+    study = study_heard_by(ada, six_listeners.reversed())
+    close_study(ada, study)
     var from = ""
     for size in [4, 2] {
-      page = ada.get("{study}/thresholds?limit=4&from={from}")
-      listed = ada.get("{study}/listeners?limit=4&from={from}")
+      page = ada.get("/studies/{study}/thresholds?limit=4&from={from}")
+      listed = ada.get("/studies/{study}/listeners?limit=4&from={from}")
       expect page.int_at("items.size") == size and page.json_at("next") == listed.json_at("next")
       for at in 0..size {
         expect page.text_at("items.{at}.name") == listed.text_at("items.{at}.name")
@@ -291,15 +277,16 @@ test "thresholds are ordered and paged like the study's list of listeners" {
 test "a study that nobody joined lists no thresholds, and has too few pairs" {
   with_server(() => {
     ada = admin()
-    study = closed_study(ada, ["off", "on"], [])
-    expect ada.get("{study}/thresholds").body == `{"items":[],"next":null}`
+    study = study_heard_by(ada, [])
+    close_study(ada, study)
+    expect ada.get("/studies/{study}/thresholds").body == `{"items":[],"next":null}`
     expect compared(ada, study, "baseline=off") == ["on: 0 0 0 0, null null null, too_few_pairs"]
   })
 }
 
 // Each entry's setting, its four counts, its three figures and its verdict.
 fn compared(ada: TestClient, study: Str, query: Str) -> List<Text> {
-  reply = ada.get("{study}/comparison?{query}")
+  reply = ada.get("/studies/{study}/comparison?{query}")
   List.filled_by(reply.int_at("comparisons.size"), at => {
     entry = "comparisons.{at}"
     counts =
@@ -313,9 +300,10 @@ fn compared(ada: TestClient, study: Str, query: Str) -> List<Text> {
 test "a comparison pairs each listener's thresholds, either way round and after a restart" {
   with_server(() => {
     ada = admin()
-    study = closed_study(ada, ["off", "on"], six_listeners)
+    study = study_heard_by(ada, six_listeners)
+    close_study(ada, study)
     for _ in 0..2 {
-      expect ada.get("{study}/comparison?baseline=off").body
+      expect ada.get("/studies/{study}/comparison?baseline=off").body
         == `{"baseline":"off","listeners":6,"comparisons":[{"setting":"on",`
           + `"excluded":0,"incomplete":1,"out_of_range":1,"pairs":4,`
           + `"benefit_db":2.1,"low_db":0.8,"high_db":3.5,"verdict":"better"}]}`
@@ -329,7 +317,8 @@ test "a comparison pairs each listener's thresholds, either way round and after 
 test "listeners can be left out of one reply" {
   with_server(() => {
     ada = admin()
-    study = closed_study(ada, ["off", "on"], six_listeners)
+    study = study_heard_by(ada, six_listeners)
+    close_study(ada, study)
     for without in ["without=dan", "without=Dan&without=dan"] {
       expect compared(ada, study, "baseline=off&{without}")
         == ["on: 1 1 1 3, 2.3 -0.2 4.7, unclear"]
@@ -351,19 +340,19 @@ test "listeners can be left out of one reply" {
 test "a comparison needs one of the study's settings, and only leaves out its listeners" {
   with_server(() => {
     (ada, _) = (admin(), sign_up("gus"))
-    study = run_study(ada, ["off", "on"], six_listeners[..1])
-    other = add_study(ada, add_sentences(ada, "blue", 4)).text_at("id")
+    study = study_heard_by(ada, six_listeners[..1])
+    other = add_study(ada, add_sentences(ada, "blue", 4))
     expect enroll_in(ada, other, "gus").status() == 201
     baselines = ["", "?baseline=", "?baseline=loud", "?baseline=OFF"]
     names = ["nobody", "gus", "ada", "", "ann&without=gus", "ann&without="]
     wrong = baselines.map(it => Text(it)) + names.map(name => "?baseline=off&without={name}")
     for status in [409, 400] {
       for query in wrong {
-        expect (query, ada.get("{study}/comparison{query}").status()) == (query, status)
+        expect (query, ada.get("/studies/{study}/comparison{query}").status()) == (query, status)
         expect ada.get("/studies/unknown/comparison{query}").status() == 404
       }
 
-      expect ada.post("{study}/close", "").status() == 200
+      close_study(ada, study)
     }
   })
 }
@@ -371,8 +360,9 @@ test "a comparison needs one of the study's settings, and only leaves out its li
 test "a study with one setting has nothing to compare" {
   with_server(() => {
     ada = admin()
-    study = closed_study(ada, ["on"], [("ann", [4, 0])])
-    expect ada.get("{study}/comparison?baseline=on").body
+    study = study_heard_by(ada, [("ann", [4, 0])], Setup { ..off_and_on, settings: ["on"] })
+    close_study(ada, study)
+    expect ada.get("/studies/{study}/comparison?baseline=on").body
       == `{"baseline":"on","listeners":1,"comparisons":[]}`
   })
 }
@@ -386,7 +376,8 @@ test "a benefit that ties is rounded away from zero" {
   with_server(() => {
     ada = admin()
     listeners = alike("bob", 2, [4, 0, 4, 1]) + alike("gus", 2, [4, 0, 4, 0])
-    study = closed_study(ada, ["off", "on"], listeners)
+    study = study_heard_by(ada, listeners)
+    close_study(ada, study)
     expect compared(ada, study, "baseline=off") == ["on: 0 0 0 4, 0.9 -0.7 2.4, unclear"]
     expect compared(ada, study, "baseline=on") == ["off: 0 0 0 4, -0.9 -2.4 0.7, unclear"]
   })
@@ -396,7 +387,8 @@ test "there's no benefit when more listeners are out of range than paired" {
   with_server(() => {
     ada = admin()
     listeners = alike("bob", 3, [4, 0, 4, 1]) + alike("eve", 4, [4, 0, 4, 2])
-    study = closed_study(ada, ["off", "on"], listeners)
+    study = study_heard_by(ada, listeners)
+    close_study(ada, study)
     expect compared(ada, study, "baseline=off")
       == ["on: 0 0 4 3, null null null, mostly_out_of_range"]
     expect compared(ada, study, "baseline=off&without=eve0") == ["on: 1 0 3 3, 1.7 1.7 1.7, better"]
@@ -407,7 +399,12 @@ test "each other setting is compared in the study's order, with its own pairs" {
   with_server(() => {
     ada = admin()
     listeners = alike("ann", 3, [4, 0, 4, 1, 3, 0]) + alike("bob", 1, [4, 0, 4, 1, 3, no_answer])
-    study = closed_study(ada, ["off", "mild & fast", "strong"], listeners)
+    study = study_heard_by(ada, listeners, Setup {
+      ..off_and_on,
+      settings: ["off", "mild & fast", "strong"],
+    })
+
+    close_study(ada, study)
     expect compared(ada, study, "baseline=off")
       == ["mild & fast: 0 0 0 4, 1.7 1.7 1.7, better", "strong: 0 1 0 3, -1.7 -1.7 -1.7, worse"]
     expect compared(ada, study, "baseline=mild%20%26%20fast")
@@ -419,9 +416,11 @@ test "any setting's name can be the baseline" {
   with_server(() => {
     ada = admin()
     settings: List<Text> = ["on", "ON", " on ", " ", "+6,3", "100%", "a\nb", "a\u{0}b", "störung"]
-    study = closed_study(ada, settings, [])
+    study = study_heard_by(ada, [], Setup { ..off_and_on, settings })
+    close_study(ada, study)
     for setting in settings {
-      expect ada.get("{study}/comparison?baseline={setting.percent_encode()}").text_at("baseline")
+      expect ada.get("/studies/{study}/comparison?baseline={setting.percent_encode()}")
+          .text_at("baseline")
         == setting
     }
   })

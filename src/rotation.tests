@@ -1,29 +1,22 @@
 // Which setting and level each of a study's sentences is played with.
-import json
 import server/scenarios { TestClient, kill, start }
 import ./design { Decibels }
-import ./scenes { add_sentences, admin, enroll_in, sign_up, trials_of, with_server, Played }
+import ./scenes {
+  add_sentences, add_study, admin, enroll_in, Pairing, pairings_of, Setup, sign_up, with_server,
+}
 
 with scenarios
 
-fn add_off_and_on(ada: TestClient, levels: List<Int>, repeats: Int, sentences: List<Text>) -> Text {
-  settings: List<Text> = ["off", "on"]
-  body =
-    json.object().put("title", "Pilot").put("settings", settings).put("noise_levels_db", levels)
-  ada.post("/studies", body.put("repeats", repeats).put("sentences", sentences).finish())
-    .text_at("id")
-}
-
 // Enrolls this many new listeners, and returns all of their trials.
-fn enroll_new(ada: TestClient, study: Str, count: Size) -> List<Played> {
+fn enroll_new(ada: TestClient, study: Str, count: Size) -> List<Pairing> {
   List.filled_by(count, at => "{study}-{at}").flat_map(name => {
     _ = sign_up(name)
-    trials_of(enroll_in(ada, study, name))
+    pairings_of(enroll_in(ada, study, name))
   })
 }
 
 // The setting that each sentence is first played with.
-fn first_settings(trials: [Played]) -> Map<Text, Text> {
+fn first_settings(trials: [Pairing]) -> Map<Text, Text> {
   Map.of(trials.reversed(), trial => (trial.sentence, trial.setting))
 }
 
@@ -35,7 +28,8 @@ test "sentences that are listed by turns aren't tied to a setting or a level" {
     listed = add_sentences(ada, "red", count)
     numbers = Map.of_pairs(List.filled_by(count, at => (listed[at], at + 1)))
     levels: List<Int> = [50, 55, 60, 65, 70]
-    trials = enroll_new(ada, add_off_and_on(ada, levels, 4, listed), 15)
+    setup = Setup { settings: ["off", "on"], levels: levels.map(level => F64(level)), repeats: 4 }
+    trials = enroll_new(ada, add_study(ada, listed, setup), 15)
 
     off = trials.filter(trial => trial.setting == "off")
     expect off.size == 300 and 110 <= off.count(trial => numbers[trial.sentence] % 2 == 1) <= 190
@@ -45,7 +39,7 @@ test "sentences that are listed by turns aren't tied to a setting or a level" {
     }
 
     first = first_settings(trials)
-    second = first_settings(enroll_new(ada, add_off_and_on(ada, levels, 4, listed), 15))
+    second = first_settings(enroll_new(ada, add_study(ada, listed, setup), 15))
     expect first.any(
       (sentence, setting) => second.get(sentence) is some(other) and other != setting
     )
@@ -62,10 +56,10 @@ test "over many studies of one list, any places in it get any conditions" {
   with_server(() => {
     ada = admin()
     listed = add_sentences(ada, "red", size)
-    levels = List.filled_by(level_count, at => 60 + at)
-    var counts = Map<Played, Int>(), together = Set<(Played, Played)>()
+    setup = Setup { levels: List.filled_by(level_count, at => F64(60 + at)), repeats }
+    var counts = Map<Pairing, Int>(), together = Set<(Pairing, Pairing)>()
     for _ in 0..study_count {
-      trials = enroll_new(ada, add_off_and_on(ada, levels, repeats, listed), 1)
+      trials = enroll_new(ada, add_study(ada, listed, setup), 1)
       for one in trials {
         counts.increment(one)
         for other in trials {
@@ -87,11 +81,11 @@ test "over many studies of one list, any places in it get any conditions" {
 test "a restart doesn't disturb the rotation" {
   with_server(() => {
     ada = admin()
-    study = add_off_and_on(ada, [60, 70], 1, add_sentences(ada, "red", 4))
-    var played = Set<Played>()
+    study = add_study(ada, add_sentences(ada, "red", 4))
+    var played = Set<Pairing>()
     for name in ["ann", "bob", "cat", "dee"] {
       _ = sign_up(name)
-      played.extend(trials_of(enroll_in(ada, study, name)))
+      played.extend(pairings_of(enroll_in(ada, study, name)))
       if name == "bob" {
         kill()
         start([])

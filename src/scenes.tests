@@ -66,30 +66,85 @@ pub fn add_sentences(researcher: TestClient, color: Str, count: Size) -> List<Te
   })
 }
 
-// The study has two settings at two levels, so a playlist has four sentences.
-pub fn add_study(researcher: TestClient, sentences: List<Text>) -> Reply {
-  settings: List<Text> = ["off", "strong"]
-  levels: List<Int> = [70, 55]
-  body =
-    json.object().put("title", "Pilot").put("settings", settings).put("noise_levels_db", levels)
-  researcher.post("/studies", body.put("repeats", 1).put("sentences", sentences).finish())
+// A study's design, as it's sent. By default a playlist has four sentences.
+pub data Setup {
+  settings: List<Text> = ["off", "strong"],
+  levels: List<F64> = [70, 55],
+  repeats: Int = 1,
 }
 
-// Sets up a study of this sentence and one other, in which a new listener gives each of these
-// answers to it. Returns what each is marked as, once the study has closed.
-pub fn try_answers(researcher: TestClient, sentence: Str, answers: [Str]) -> List<MarkedAnswer> {
+// This is for a test of the reply. Others call `add_study`.
+pub fn post_study(researcher: TestClient, sentences: List<Text>, setup: Setup = Setup {}) -> Reply {
+  body = json.object()
+    .put("title", "Pilot")
+    .put("settings", setup.settings)
+    .put("noise_levels_db", setup.levels)
+    .put("repeats", setup.repeats)
+    .put("sentences", sentences)
+  researcher.post("/studies", body.finish())
+}
+
+// Returns the id of a new, open study. Every step that takes a study takes its id.
+pub fn add_study(researcher: TestClient, sentences: List<Text>, setup: Setup = Setup {}) -> Text {
+  post_study(researcher, sentences, setup).text_at("id")
+}
+
+pub fn close_study(researcher: TestClient, study: Str) {
+  expect researcher.post("/studies/{study}/close", "").status() == 200
+}
+
+pub fn enroll_in(researcher: TestClient, study: Str, name: Str) -> Reply {
+  researcher.post("/studies/{study}/listeners", json.object().put("name", name).finish())
+}
+
+pub data Played is Json {
+  position: Int,
+  sentence: Text,
+  recording: Text,
+  setting: Text,
+  noise_db: Decibels,
+}
+
+data Playlist is Json { trials: List<Played> }
+
+pub fn trials_of(playlist: Reply) -> List<Played> { json.decode<Playlist>(playlist.body).trials }
+
+// A sentence, and the setting and level that it's played with.
+pub data Pairing { sentence: Text, setting: Text, noise_db: Decibels }
+
+// Leaves out the order, which is shuffled, so that playlists can be compared.
+pub fn pairings_of(playlist: Reply) -> List<Pairing> {
+  trials_of(playlist)
+    .map(it => Pairing { sentence: it.sentence, setting: it.setting, noise_db: it.noise_db })
+}
+
+pub fn send_answer(listener: TestClient, study: Str, position: Int, text: Str) -> Reply {
+  body = json.object().put("position", position).put("text", text).finish()
+  listener.post("/playlists/{study}/answers", body)
+}
+
+// Enrolls a new listener, who types what `hear` returns for each trial, or else skips it.
+pub fn take_part(researcher: TestClient, study: Str, name: Str, hear: fn(Played) -> Text?) {
+  listener = sign_up(name)
+  for trial in trials_of(enroll_in(researcher, study, name)) {
+    typed = hear(trial) else continue
+    expect send_answer(listener, study, trial.position, typed).status() == 204
+  }
+}
+
+// Returns how each of these answers to the sentence is marked. A new listener gives each one, in a
+// study that's made and closed for the purpose.
+pub fn mark_answers(researcher: TestClient, sentence: Str, answers: [Str]) -> List<MarkedAnswer> {
   other = add_sentence(researcher, "Beside {sentence}", ["beside"]).text_at("id")
-  design = `"title": "Pilot", "settings": ["on"], "noise_levels_db": [55, 70]`
-  study = researcher.post("/studies", "\{{design}, \"sentences\": [\"{sentence}\", \"{other}\"]}")
-    .text_at("id")
+  study = add_study(researcher, [sentence, other], Setup { settings: ["on"] })
   names = List.filled_by(answers.size, at => "{sentence}-{at}")
   for at, name in names {
-    listener = sign_up(name)
-    is_first = enroll_in(researcher, study, name).text_at("trials.0.sentence") == sentence
-    expect send_answer(listener, study, if is_first { 1 } else { 2 }, answers[at]).status() == 204
+    take_part(researcher, study, name, trial => {
+      if trial.sentence == sentence { Text(answers[at]) } else { none }
+    })
   }
 
-  expect researcher.post("/studies/{study}/close", "").status() == 200
+  close_study(researcher, study)
   names.map(name => marked_answers(researcher, study, name)[0])
 }
 
@@ -101,24 +156,11 @@ pub fn score(answer: MarkedAnswer) -> Text {
   "{answer.marks.count(mark => mark.is_heard)} of {answer.marks.size}"
 }
 
-pub fn enroll_in(researcher: TestClient, study: Str, name: Str) -> Reply {
-  researcher.post("/studies/{study}/listeners", json.object().put("name", name).finish())
-}
-
-pub data Played is Json { sentence: Text, setting: Text, noise_db: Decibels }
-data Playlist is Json { trials: List<Played> }
-
-pub fn trials_of(playlist: Reply) -> List<Played> { json.decode<Playlist>(playlist.body).trials }
-
-pub fn send_answer(listener: TestClient, study: Str, position: Int, text: Str) -> Reply {
-  body = json.object().put("position", position).put("text", text).finish()
-  listener.post("/playlists/{study}/answers", body)
-}
-
 // A closed study's first setting: its key words heard at each level, its threshold, and each
-// listener's own. `study` is its path.
+// listener's own.
 pub fn summary(researcher: TestClient, study: Str) -> Text {
-  (results, page) = (researcher.get("{study}/results"), researcher.get("{study}/thresholds"))
+  results = researcher.get("/studies/{study}/results")
+  page = researcher.get("/studies/{study}/thresholds")
   heard = List.filled_by(results.int_at("settings.0.levels.size"), at => {
     level = "settings.0.levels.{at}"
     "{results.int_at("{level}.key_words_heard")} of {results.int_at("{level}.key_words")}"

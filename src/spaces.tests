@@ -1,10 +1,9 @@
 // Missed and stray spaces, as researchers see them marked.
-import json
 import server/scenarios { TestClient }
 import ./report { MarkedAnswer }
 import ./scenes {
-  add_sentence, add_sentences, admin, enroll_in, send_answer, sign_up, summary, try_answers,
-  with_server,
+  add_sentence, add_sentences, add_study, admin, close_study, mark_answers, Setup, summary,
+  take_part, with_server,
 }
 
 with scenarios
@@ -18,7 +17,7 @@ fn earned(answer: MarkedAnswer) -> Text {
 
 // Each case is an answer to the sentence, and what it should earn.
 fn expect_earned(ada: TestClient, sentence: Str, cases: [(Str, Str)]) {
-  marked = try_answers(ada, sentence, cases.map(((typed, _)) => typed))
+  marked = mark_answers(ada, sentence, cases.map(((typed, _)) => typed))
   for at, (typed, expected) in cases {
     expect (marked[at].typed, earned(marked[at])) == (typed, expected)
   }
@@ -92,61 +91,51 @@ test "a break between two digits still matters, and so does an apostrophe" {
   })
 }
 
-// Four listeners each type what `hear` returns for a trial's sentence, setting and level. Returns
-// the study's path, once it has closed.
-fn run_study(
-  ada: TestClient,
-  settings: List<Text>,
-  sentences: List<Text>,
-  hear: fn(Str, Str, Str) -> Text,
-) -> Text {
-  design = json.object().put("settings", settings).put("noise_levels_db", [60, 70])
-  body = design.put("title", "Pilot").put("sentences", sentences)
-  study = ada.post("/studies", body.finish()).text_at("id")
-  for name in ["ann", "bob", "cat", "dan"] {
-    (listener, playlist) = (sign_up(name), enroll_in(ada, study, name))
-    for at in 0..playlist.int_at("trials.size") {
-      typed = hear(
-        playlist.text_at("trials.{at}.sentence"),
-        playlist.text_at("trials.{at}.setting"),
-        playlist.json_at("trials.{at}.noise_db"),
-      )
-      expect send_answer(listener, study, at + 1, typed).status() == 204
-    }
-  }
-
-  expect ada.post("/studies/{study}/close", "").status() == 200
-  "/studies/{study}"
-}
+const listeners: [Str] = ["ann", "bob", "cat", "dan"]
 
 test "a split key word is heard in the results and the thresholds, and isn't a confusion" {
   with_server(() => {
     ada = admin()
     boy = football(ada)
     girl = add_sentence(ada, "The girl washed the raincoat.", ["girl", "washed", "raincoat"])
-    study = run_study(ada, ["on"], [boy, girl.text_at("id")], (sentence, _, level) => {
-      if level == "70.0" {
-        ""
-      } else if sentence == boy {
-        "the boy kicked the foot ball"
-      } else {
-        "the girl washed the rain coat"
-      }
-    })
+    study = add_study(ada, [boy, girl.text_at("id")], Setup { settings: ["on"], levels: [60, 70] })
+    for name in listeners {
+      take_part(ada, study, name, trial => {
+        if trial.noise_db == 70 {
+          ""
+        } else if trial.sentence == boy {
+          "the boy kicked the foot ball"
+        } else {
+          "the girl washed the rain coat"
+        }
+      })
+    }
 
+    close_study(ada, study)
     expect summary(ada, study) == "12 of 12, 0 of 12, 65.0, and each 65.0 65.0 65.0 65.0"
-    expect ada.get("{study}/results").json_at("confusions") == "[]"
+    expect ada.get("/studies/{study}/results").json_at("confusions") == "[]"
   })
 }
 
 test "a missed or stray space makes no difference to a comparison" {
   with_server(() => {
     ada = admin()
-    study = run_study(ada, ["off", "on"], add_sentences(ada, "red", 4), (_, setting, level) => {
-      if level == "70.0" { "" } else if setting == "off" { "the red fox" } else { "thered f ox" }
-    })
+    setup = Setup { settings: ["off", "on"], levels: [60, 70] }
+    study = add_study(ada, add_sentences(ada, "red", 4), setup)
+    for name in listeners {
+      take_part(ada, study, name, trial => {
+        if trial.noise_db == 70 {
+          ""
+        } else if trial.setting == "off" {
+          "the red fox"
+        } else {
+          "thered f ox"
+        }
+      })
+    }
 
-    compared = ada.get("{study}/comparison?baseline=off")
+    close_study(ada, study)
+    compared = ada.get("/studies/{study}/comparison?baseline=off")
     expect compared.int_at("comparisons.0.pairs") == 4
     expect compared.json_at("comparisons.0.benefit_db") == "0.0"
   })

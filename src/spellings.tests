@@ -2,8 +2,8 @@
 import json
 import server/scenarios { Reply, TestClient }
 import ./scenes {
-  add_sentence, add_sentences, add_study, admin, enroll_in, marked_answers, send_answer, sign_up,
-  trials_of, with_server,
+  add_sentence, add_sentences, add_study, admin, close_study, enroll_in, marked_answers, post_study,
+  send_answer, sign_up, trials_of, with_server,
 }
 
 with scenarios
@@ -29,12 +29,12 @@ test "a sentence is refused if it mixes the spellings of two lists" {
     others = add_sentences(ada, "red", 3)
     key_words: List<Text> = ["grey", "colour"]
     id = add(ada, "The grey colour faded.", key_words, [("grey", "gray")]).text_at("id")
-    study = add_study(ada, others + [id]).text_at("id")
+    study = add_study(ada, others + [id])
     trials = trials_of(enroll_in(ada, study, "ann"))
     expect mark_afresh(ada, id, key_words, [("colour", "color")]) == 200
     expect add_sentence(ada, "The gray color faded.", ["faded"]).status() == 409
 
-    expect add_study(ada, others + [id]).status() == 201
+    expect post_study(ada, others + [id]).status() == 201
     expect mark_afresh(ada, id, key_words, []) == 200
     expect add_sentence(ada, "The gray color faded.", ["faded"]).status() == 409
     expect add_sentence(ada, "The gray color returned.", ["returned"]).status() == 201
@@ -42,7 +42,7 @@ test "a sentence is refused if it mixes the spellings of two lists" {
     // The first study still marks by its own list.
     at = trials.find_where(trial => trial.sentence == id) else panic("she has all four")
     expect send_answer(ann, study, at + 1, "the gray color faded").status() == 204
-    expect ada.post("/studies/{study}/close", "").status() == 200
+    close_study(ada, study)
     expect marked_answers(ada, study, "ann")[0].marks.map(mark => mark.is_heard) == [true, false]
   })
 }
@@ -51,7 +51,7 @@ test "a marking is refused if, with a study's variants, it makes two sentences t
   with_server(() => {
     ada = admin()
     id = add(ada, "The grey harbour slept.", ["grey"], [("grey", "gray")]).text_at("id")
-    expect add_study(ada, add_sentences(ada, "red", 3) + [id]).status() == 201
+    expect post_study(ada, add_sentences(ada, "red", 3) + [id]).status() == 201
     expect add_sentence(ada, "The gray harbor slept.", ["slept"]).status() == 201
     bank = ada.get("/sentences").body
     expect mark_afresh(ada, id, ["harbour"], [("harbour", "harbor")]) == 409
@@ -115,7 +115,7 @@ test "whatever is done, the bank refuses just what would let two sentences be wr
           if status == 200 { bank[at] = revised }
         }
         :put_in_study(at) => if at < bank.size {
-          expect add_study(ada, others + [bank[at].id]).status() == 201
+          expect post_study(ada, others + [bank[at].id]).status() == 201
           bank[at].lists.push(bank[at].lists[0])
         }
         :remove(at) => if at < bank.size and bank[at].lists.size == 1 {

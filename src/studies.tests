@@ -1,12 +1,13 @@
+import json
 import server/scenarios
-import ./scenes { add_sentences, add_study, admin, with_server }
+import ./scenes { add_sentences, add_study, admin, post_study, with_server }
 
 with scenarios
 
 test "a researcher sets up a study and closes it" {
   with_server(() => {
     ada = admin()
-    created = add_study(ada, add_sentences(ada, "red", 5))
+    created = post_study(ada, add_sentences(ada, "red", 5))
     expect created.status() == 201 and created.json_at("noise_levels_db") == "[55.0,70.0]"
     expect created.int_at("playlist_size") == 4 and created.int_at("sentence_count") == 5
 
@@ -18,12 +19,22 @@ test "a researcher sets up a study and closes it" {
   })
 }
 
+test "a study has one repeat unless it says otherwise" {
+  with_server(() => {
+    ada = admin()
+    body = json.object().put("title", "Pilot").put("sentences", add_sentences(ada, "red", 4))
+    created =
+      ada.post("/studies", body.put("settings", ["on"]).put("noise_levels_db", [55, 70]).finish())
+    expect created.int_at("repeats") == 1 and created.int_at("playlist_size") == 2
+  })
+}
+
 test "a study needs a playlist's worth of different sentences from the bank" {
   with_server(() => {
     ada = admin()
     three = add_sentences(ada, "red", 3)
     for fourth in [List<Text>(), [three[0]], ["nothing"]] {
-      expect add_study(ada, three + fourth).status() == 400
+      expect post_study(ada, three + fourth).status() == 400
     }
 
     expect ada.get("/studies").int_at("items.size") == 0

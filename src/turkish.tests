@@ -1,13 +1,13 @@
 // İ, I and i are one letter, and ı is another.
 import server/scenarios
-import ./scenes { add_sentence, admin, score, sign_up, try_answers, with_server }
+import ./scenes { add_sentence, admin, score, sign_up, mark_answers, with_server }
 
 with scenarios
 
 // What each of these answers to a new sentence scores.
 fn scores(text: Str, key_words: List<Text>, answers: [Str]) -> List<Text> {
   ada = admin()
-  try_answers(ada, add_sentence(ada, text, key_words).text_at("id"), answers).map(score)
+  mark_answers(ada, add_sentence(ada, text, key_words).text_at("id"), answers).map(score)
 }
 
 test "İ, I and i are one letter, in answers and in the bank" {
@@ -38,7 +38,7 @@ test "ı is another letter, unless it's listed, and ß is still ss" {
       expect ada.put("/sentences/{id}/marking", marking).status() == 200
     }
 
-    expect score(try_answers(ada, id, ["ışık yandı"])[0])
+    expect score(mark_answers(ada, id, ["ışık yandı"])[0])
       == if is_listed { "2 of 2" } else { "1 of 2" }
   })
 }

@@ -13,8 +13,9 @@ import ./names
 import ./paging { Listing }
 import ./report { ListenerThresholds, MarkedAnswer }
 import ./scenes {
-  add_sentence, add_sentences, add_study, admin, enroll_in, marked_answers, log_in, score,
-  start_with_admin, summary, try_answers, try_login, try_to_manage, trials_of,
+  add_sentence, add_sentences, add_study, admin, close_study, enroll_in, log_in, mark_answers,
+  marked_answers, pairings_of, score, start_with_admin, summary, trials_of, try_login,
+  try_to_manage,
 }
 
 with scenarios
@@ -48,7 +49,7 @@ test "a study that an earlier release closed reads the same, even if it's closed
   with_old_data(() => {
     ada = admin()
     expect_old_replies(ada)
-    expect ada.post("/studies/{closed_study(ada)}/close", "").status() == 200
+    close_study(ada, closed_study(ada))
     expect_old_replies(ada)
     power_loss()
     start([])
@@ -64,7 +65,7 @@ test "a study that was open at the upgrade takes ´ as an apostrophe" {
   with_old_data(() => {
     ada = admin()
     study = ada.get("/studies").text_at("items.1.id")
-    expect ada.post("/studies/{study}/close", "").status() == 200
+    close_study(ada, study)
     for name in ["cat", "dee"] {
       answers = marked_answers(ada, study, name)
       expect score_for(answers, "They don't like Tom's dog.") == "4 of 4"
@@ -88,7 +89,7 @@ test "listeners' thresholds go by the marking that their study closed under" {
   with_old_data(() => {
     ada = admin()
     was_open = ada.get("/studies").text_at("items.1.id")
-    expect ada.post("/studies/{was_open}/close", "").status() == 200
+    close_study(ada, was_open)
     for at in 0..2 {
       expect own_score(ada, closed_study(ada), at) == "5 of 7"
       expect own_score(ada, was_open, at) == "7 of 7"
@@ -106,7 +107,7 @@ test "a sentence that was stored with ´ earns all its key words in a new study"
       "Pat kite fly",
       "Pam´s kite won´t fly",
     ]
-    expect try_answers(ada, kite, typed).map(score) == ["3 of 3", "3 of 3", "3 of 3", "2 of 3"]
+    expect mark_answers(ada, kite, typed).map(score) == ["3 of 3", "3 of 3", "3 of 3", "2 of 3"]
     expect add_sentence(ada, "Pat's kite won't fly.", ["kite"]).status() == 409
   })
 }
@@ -203,24 +204,24 @@ fn with_data(files: [(Str, [u8])], scene: fn(TestClient)) {
 
 test "a study that closed under the second edition still marks down a stray space" {
   with_data(second_data, bea => {
-    study = "/studies/{closed_study(bea)}"
-    if each(false, true) { expect bea.post("{study}/close", "").status() == 200 }
+    study = closed_study(bea)
+    if each(false, true) { close_study(bea, study) }
     expect summary(bea, study) == "8 of 12, 0 of 12, 62.5, and each 62.5 62.5 62.5 62.5"
-    expect bea.get("{study}/results").json_at("confusions")
+    expect bea.get("/studies/{study}/results").json_at("confusions")
       == `[{"key_word":"football","typed":"ball","count":2},`
         + `{"key_word":"raincoat","typed":"coat","count":2}]`
     for at, part in ["results", "listeners/ann/answers", "listeners/bob/answers", "thresholds"] {
-      expect bea.get("{study}/{part}").body == second_replies.utf8_lossy().lines()[at]
+      expect bea.get("/studies/{study}/{part}").body == second_replies.utf8_lossy().lines()[at]
     }
   })
 }
 
 test "a study that was open under the second edition forgives the spaces in its earlier answers" {
   with_data(second_data, bea => {
-    study = "/studies/{bea.get("/studies").text_at("items.1.id")}"
-    expect bea.post("{study}/close", "").status() == 200
+    study = bea.get("/studies").text_at("items.1.id")
+    close_study(bea, study)
     expect summary(bea, study) == "12 of 12, 0 of 12, 65.0, and each 65.0 65.0 65.0 65.0"
-    expect bea.get("{study}/results").json_at("confusions") == "[]"
+    expect bea.get("/studies/{study}/results").json_at("confusions") == "[]"
   })
 }
 
@@ -263,7 +264,7 @@ test "a study that an earlier release made keeps its playlists and its rotation"
       expect playlists[at].body == third_replies.utf8_lossy().lines()[at]
     }
 
-    expect Set.of(playlists.flat_map(trials_of)).size == 16
+    expect Set.of(playlists.flat_map(pairings_of)).size == 16
   })
 }
 
@@ -276,7 +277,7 @@ test "a pair that mixes two lists' spellings stays as two sentences, and gets no
     bank = bea.get("/sentences")
     pair =
       ["The grey colour faded.", "The gray color faded."].map(text => id_of(bank, "text", text))
-    study = add_study(bea, add_sentences(bea, "blue", 2) + pair).text_at("id")
+    study = add_study(bea, add_sentences(bea, "blue", 2) + pair)
     expect trials_of(enroll_in(bea, study, "amy")).count(trial => pair.has(trial.sentence)) == 2
     expect add_sentence(bea, "The grey color faded.", ["faded"]).status() == 409
     expect bea.put("/sentences/{pair[1]}/marking", `{"key_words": ["faded"]}`).status() == 409
@@ -285,11 +286,11 @@ test "a pair that mixes two lists' spellings stays as two sentences, and gets no
 
 test "a study that closed under the third edition still takes İ for another letter" {
   with_data(third_data, bea => {
-    study = "/studies/{study_called(bea, "Closed")}"
-    if each(false, true) { expect bea.post("{study}/close", "").status() == 200 }
-    expect bea.get("{study}/results").int_at("confusions.0.count") == 2
+    study = study_called(bea, "Closed")
+    if each(false, true) { close_study(bea, study) }
+    expect bea.get("/studies/{study}/results").int_at("confusions.0.count") == 2
     for at, part in ["results", "listeners/amy/answers", "listeners/bob/answers", "thresholds"] {
-      expect bea.get("{study}/{part}").body == third_replies.utf8_lossy().lines()[2 + at]
+      expect bea.get("/studies/{study}/{part}").body == third_replies.utf8_lossy().lines()[2 + at]
     }
   })
 }
@@ -297,7 +298,7 @@ test "a study that closed under the third edition still takes İ for another let
 test "a study that was open under the third edition takes İ for i in its earlier answers" {
   with_data(third_data, bea => {
     study = study_called(bea, "Open")
-    expect bea.post("/studies/{study}/close", "").status() == 200
+    close_study(bea, study)
     for name in ["cat", "dan"] {
       expect marked_answers(bea, study, name).map(score) == ["2 of 2"]
     }
@@ -313,6 +314,6 @@ test "a sentence that was stored with İ is recognized with i, and earns its key
     }
 
     day = id_of(bea.get("/sentences"), "text", "İyi bir gün.")
-    expect try_answers(bea, day, ["iyi bir gün", "İyi bir gün"]).map(score) == ["2 of 2", "2 of 2"]
+    expect mark_answers(bea, day, ["iyi bir gün", "İyi bir gün"]).map(score) == ["2 of 2", "2 of 2"]
   })
 }
