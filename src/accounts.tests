@@ -65,6 +65,15 @@ test "the old password has to be given" {
   })
 }
 
+test "logging out ends just that session, even after a restart" {
+  with_server(() => {
+    (left, kept) = (sign_up("ann"), scenes.log_in("ann"))
+    expect left.post("/logout", "").status() == 204
+    start([])
+    expect left.get("/playlists").status() == 401 and kept.get("/playlists").status() == 200
+  })
+}
+
 test "a restart doesn't bring back the admin's first password" {
   with_server(() => {
     ada = admin()

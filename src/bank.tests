@@ -1,3 +1,4 @@
+import json
 import server/scenarios { anonymous }
 import ./scenes { add_sentence, add_sentences, admin, post_study, sign_up, with_server }
 
@@ -22,6 +23,27 @@ test "a key word has to be in the sentence" {
     refused = add_sentence(admin(), "The cat sat", ["dog"])
     expect refused.status() == 400 and refused.text_at("field") == "key_words"
     expect add_sentence(admin(), "The cat sat", []).status() == 400
+  })
+}
+
+test "a word has at most 10 variants" {
+  with_server(() => {
+    for (count, status) in [(11, 400), (10, 201)] {
+      variants = json.object().put("owl", List.filled_by(count, at => "owl{at}"))
+      body = json.object().put("text", "An owl").put("recording", "a.wav").put("key_words", ["owl"])
+      expect admin().post("/sentences", body.object("variants", variants).finish()).status()
+        == status
+    }
+  })
+}
+
+test "a sentence has at most 300 bytes" {
+  with_server(() => {
+    for (size, status) in [(301, 400), (300, 201)] {
+      text = "Café owl" + ".".repeat(size - "Café owl".size)
+      body = json.object().put("text", text).put("recording", "a.wav").put("key_words", ["owl"])
+      expect admin().post("/sentences", body.finish()).status() == status
+    }
   })
 }
 
@@ -70,6 +92,18 @@ test "the bank is listed in pages, without the sentences that were removed" {
   })
 }
 
+test "a sentence that was removed can be added again, under a new id" {
+  with_server(() => {
+    ada = admin()
+    boy = `{"text": "A tall boy waved.", "recording": "boy.wav", "key_words": ["boy"]}`
+    removed = ada.post("/sentences", boy).text_at("id")
+    expect ada.delete("/sentences/{removed}").status() == 204
+    again = ada.post("/sentences", boy)
+    expect again.status() == 201 and again.text_at("id") != removed
+    expect post_study(ada, add_sentences(ada, "red", 3) + [removed]).status() == 400
+  })
+}
+
 test "a sentence that a study has is still recognized after its variants are dropped" {
   with_server(() => {
     ada = admin()
@@ -94,6 +128,16 @@ test "punctuation or a space inside a word doesn't make a new sentence" {
     ada = admin()
     expect add_sentence(ada, first, ["she"]).status() == 201
     expect add_sentence(ada, second, ["she"]).status() == 409
+  })
+}
+
+// README.md gives the 409 as a known gap.
+test "a break between two digits makes a new sentence, but only if they're 0 to 9" {
+  with_server(() => {
+    ada = admin()
+    numbers = ["1.5", "15", "१.५", "१५"]
+    expect numbers.map(it => add_sentence(ada, "Take bus {it} now", ["bus"]).status())
+      == [201, 201, 201, 409]
   })
 }
 

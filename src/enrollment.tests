@@ -53,6 +53,22 @@ test "a later study never repeats a sentence, even an unanswered one, and refuse
   })
 }
 
+test "an enrollment that's retried with its key after a restart deals nothing more" {
+  with_server(() => {
+    (ada, _) = (admin(), sign_up("ann"))
+    sentences = add_sentences(ada, "red", 8)
+    (study, retrying) = (add_study(ada, sentences), ada.with_header("idempotency-key", "key-1"))
+    playlist = enroll_in(retrying, study, "ann")
+    start([])
+
+    retried = enroll_in(retrying, study, "ann")
+    expect retried.status() == 201 and retried.body == playlist.body
+    refused = enroll_in(ada, study, "ann")
+    expect refused.status() == 409 and refused.text_at("error") == "already_enrolled"
+    expect enroll_in(ada, add_study(ada, sentences), "ann").status() == 201
+  })
+}
+
 test "when studies enroll one listener at the same time, only one gets the sentences they share" {
   with_server(() => {
     (ada, _) = (admin(), sign_up("ann"))

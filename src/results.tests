@@ -255,6 +255,27 @@ test "each listener's thresholds come from their own answers" {
   })
 }
 
+test "an irregular curve gets its quietest fall, and one that only rises gets no threshold" {
+  with_server(() => {
+    ada = admin()
+    setup = Setup { ..off_and_on, levels: [50, 60, 70, 80] }
+    study = study_heard_by(ada, [("ann", [4, 1, 3, 0, 0, 1, 3, 4])], setup)
+    close_study(ada, study)
+    for (part, settings) in [("results", "settings"), ("thresholds", "items.0.settings")] {
+      reply = ada.get("/studies/{study}/{part}")
+      shown = [0, 1].map(at => {
+        fields = ["status", "threshold_db", "reason", "irregular"]
+        fields.map(field => reply.json_at("{settings}.{at}.{field}")).join(" ")
+      })
+
+      expect shown == [`"estimated" 56.7 null true`, `"out_of_range" null "rises_with_noise" true`]
+    }
+
+    expect compared(ada, study, "baseline=off")
+      == ["on: 0 0 1 0, null null null, mostly_out_of_range"]
+  })
+}
+
 test "thresholds are ordered and paged like the study's list of listeners" {
   with_server(() => {
     ada = admin()

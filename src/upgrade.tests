@@ -335,3 +335,18 @@ test "a sentence that was stored with İ is recognized with i, and earns its key
     expect mark_answers(bea, day, ["iyi bir gün", "İyi bir gün"]).map(score) == ["2 of 2", "2 of 2"]
   })
 }
+
+test "neither of a pair that differs only by İ can be marked afresh until the other is removed" {
+  with_data_of(third, bea => {
+    pair = ["İnce ip koptu.", "ince ip koptu"].map(text => sentence_saying(bea, text))
+    marking = `{"key_words": ["koptu"]}`
+    for id in pair {
+      expect bea.put("/sentences/{id}/marking", marking).status() == 409
+    }
+
+    expect bea.delete("/sentences/{pair[1]}").status() == 204
+    expect bea.put("/sentences/{pair[0]}/marking", marking).status() == 200
+    again = `{"text": "ince ip koptu", "recording": "new.wav", "key_words": ["koptu"]}`
+    expect bea.post("/sentences", again).status() == 409
+  })
+}
