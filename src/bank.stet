@@ -5,7 +5,7 @@ import server/http { Created, Reply, Request, Response, Staff }
 import server/verbs { Verbs }
 import ./editions
 import ./paging { Listing, Wanted }
-import ./sentence { KeyWords, Recording, Sentence, SentenceText, Variants }
+import ./sentence { key_words_in, KeyWords, Recording, Sentence, SentenceText, Variants }
 import ./state { database, State }
 
 pub fn add_routes(edit router: http.Router<Text>) {
@@ -26,19 +26,14 @@ data SentenceView is Json {
 }
 
 fn view(id: Str, take stored: Sentence) -> SentenceView {
-  sentence = stored.marked_by(editions.current)
+  (text, recording) = (copy stored.text, copy stored.recording)
+  spoken = stored.words_to_mark(editions.current)
   var variants = Map<Text, List<Text>>()
-  for word in sentence.words {
+  for word in spoken {
     if not word.variants.is_empty() { variants[word.spelling] = word.variants }
   }
 
-  SentenceView {
-    id,
-    text: sentence.text,
-    recording: sentence.recording,
-    key_words: sentence.key_words(),
-    variants,
-  }
+  SentenceView { id, text, recording, key_words: key_words_in(spoken), variants }
 }
 
 fn list(_: Staff<Text>, request: Request, wanted: Wanted) -> Listing<SentenceView> {

@@ -4,16 +4,18 @@ part of sentence
 
 // `words.split` takes the last two, which are Greek accents, for the first two.
 fn Sentence.may_be_broken(self) -> Bool {
-  @split_by is :first and ["´", "`", "\u{1ffd}", "\u{1fef}"].any(accent => @text.contains(accent))
+  not @split_by.takes_accents_for_apostrophes()
+    and ["´", "`", "\u{1ffd}", "\u{1fef}"].any(accent => @text.contains(accent))
 }
 
-fn Sentence.joined_for_marking(self) -> List<Word> {
-  @broken_words().map(word => word.joined().accepting(word.key_spellings()))
+// A key piece still earns its word. But it isn't a spelling of it when sentences are compared, or
+// "He can swim" would be taken for "He can´t swim".
+fn Sentence.joined_words(self, purpose: Purpose) -> List<Word> {
+  @broken_words().map(word => match purpose {
+    :marking => word.joined().accepting(word.key_spellings())
+    :comparing => word.joined()
+  })
 }
-
-// A key piece isn't a spelling of its word here, or "He can swim" would be taken for "He can´t
-// swim".
-fn Sentence.joined_for_comparing(self) -> List<Word> { @broken_words().map(word => word.joined()) }
 
 data BrokenWord { whole: Text, pieces: List<Piece> }
 

@@ -2,7 +2,8 @@
 // it closed under.
 //
 // So never change what an edition does. Add a case, make it `current`, and have the code that
-// differs match on it. report.tests then asks for a record of what the new one reports.
+// differs ask a method here. If it finds a sentence's words differently, add a step to repairs.stet
+// for those that are already stored. report.tests then asks for a record of what it reports.
 
 pub type Edition =
   | first
@@ -12,6 +13,13 @@ pub type Edition =
 
 // The edition that studies close under.
 pub const current = Edition.fourth
+
+pub fn Edition.takes_accents_for_apostrophes(self) -> Bool {
+  match self {
+    :first => false
+    :second | :third | :fourth => true
+  }
+}
 
 pub fn Edition.forgives_spaces(self) -> Bool {
   match self {

@@ -45,7 +45,7 @@ fn marked_answers(state: State, broken: BrokenSeal, listener_id: Str) -> List<Ma
     broken.typed(state, listener_id, answer.sentence) == answer.typed
       and state.pools.row((broken.study_id(), answer.sentence)) is some(sentence)
       and answer.marks == scoring.mark(
-        sentence.marked_by(broken.edition).words,
+        sentence.words_to_mark(broken.edition),
         words.split(answer.typed, broken.edition),
         broken.edition,
       )
@@ -65,14 +65,18 @@ fn marked_answers(state: State, broken: BrokenSeal, listener_id: Str) -> List<Ma
     }
 
     typed = broken.typed(state, listener_id, sentence_id) else continue
-    sentence = state.sentence_in(broken.study_id(), sentence_id).marked_by(broken.edition)
+    sentence = state.sentence_in(broken.study_id(), sentence_id)
     marked.push(MarkedAnswer {
       position: trial.position,
       condition: trial.condition,
       sentence: sentence_id,
       said: sentence.text,
       typed,
-      marks: scoring.mark(sentence.words, words.split(typed, broken.edition), broken.edition),
+      marks: scoring.mark(
+        sentence.words_to_mark(broken.edition),
+        words.split(typed, broken.edition),
+        broken.edition,
+      ),
     })
   }
 

@@ -94,7 +94,7 @@ spec fn heard_at(
   typed = broken.typed(state, listener_id, sentence_id) else return 0
   sentence = state.pools.row((broken.study_id(), sentence_id)) else return 0
   alignment.most_key_words(
-    sentence.marked_by(broken.edition).words,
+    sentence.words_to_mark(broken.edition),
     words.split(typed, broken.edition),
     broken.edition,
   )
@@ -114,7 +114,7 @@ spec fn total_at(
   }
 
   sentence = state.pools.row((broken.study_id(), sentence_id)) else return 0
-  sentence.marked_by(broken.edition).words.count(word => word.is_key)
+  sentence.words_to_mark(broken.edition).count(word => word.is_key)
 }
 
 spec fn heard_in(answer: MarkedAnswer, condition: Int) -> Int {

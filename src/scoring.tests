@@ -8,7 +8,7 @@ const apostrophes: [Char; 6] = ['\'', '‘', '’', 'ʼ', '´', '`']
 
 fn mark_text(sentence: Sentence, typed: Str) -> List<Mark> {
   mark(
-    sentence.marked_by(editions.current).words,
+    sentence.words_to_mark(editions.current),
     words.split(typed, editions.current),
     editions.current,
   )
@@ -71,8 +71,8 @@ test "whatever the first edition stored, its words are joined into those of the 
   pieces: List<Piece>,
 ) {
   text = "key {write_out(pieces, choice => apostrophes[choice % 6])}".first_bytes(60)
-  joined = Sentence(text, "a.wav", ["key"], Map(), :first).marked_by(:second)
-  expect joined.words.map(word => word.spelling) == words.split(text, :second)
+  joined = Sentence(text, "a.wav", ["key"], Map(), :first).words_to_mark(:second)
+  expect joined.map(word => word.spelling) == words.split(text, :second)
 }
 
 test "a broken word is one key word, and what its key pieces accepted still counts" {

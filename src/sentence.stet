@@ -1,5 +1,5 @@
 // A recorded sentence, and how it's marked: which words are key, and how else each may be spelled.
-part broken_words, dotted_words
+part broken_words, dotted_words, repairs
 
 import error
 import ./editions { Edition }
@@ -21,7 +21,7 @@ pub data Word { spelling: Text, is_key: Bool, variants: List<Text> = [] }
 pub fn Word.accepts(self, typed: Str) -> Bool { typed == @spelling or @variants.has(typed) }
 
 // `recording` is the institute's name for the audio, which isn't kept here. `split_by` is the
-// edition that found its words, so go through `marked_by` to compare them with an answer's.
+// edition that found its words, so go through `words_to_mark` to compare them with an answer's.
 pub data Sentence {
   text: SentenceText,
   recording: Recording,
@@ -56,54 +56,22 @@ pub fn Sentence.new(
   Sentence { text, recording, words: marked, split_by: edition }
 }
 
-// Returns the sentence with the words that this edition marks.
-pub fn Sentence.marked_by(take self, edition: Edition) -> Sentence {
-  if edition is not :first and @may_be_broken() {
-    @words = @joined_for_marking()
-    @split_by = :second
-  }
-
-  if edition.has_plain_i() and @may_be_dotted() {
-    @words = undotted(@words)
-    @split_by = :fourth
-  }
-
-  self
-}
-
-// Returns the words that sentences are compared by, or none if the stored ones will do.
-fn Sentence.updated_words(self) -> List<Word>? {
-  // The indexes call this for every row as the server starts.
-  claim never panics
-  claim terminates
-
-  joined = if @may_be_broken() { some(@joined_for_comparing()) } else { none }
-  if @may_be_dotted() { undotted(joined else @words) } else { joined }
-}
-
-spec fn Sentence.whole_words(self) -> [Word] {
-  opaque
-
-  // With a plain `else`, the proof of `State.rules` would have to show that memory never runs out.
-  if @updated_words() returns some(updated) { return updated }
-  @words
-}
-
-pub fn Sentence.key_words(self) -> List<Text> {
-  @words.filter(word => word.is_key).map(word => word.spelling)
+pub fn key_words_in(spoken: [Word]) -> List<Text> {
+  spoken.filter(word => word.is_key).map(word => word.spelling)
 }
 
 // The words run together, since writers differ on "e-mail", "dogs'" and "ice cream". Only numbers
 // stay apart, so that 1.5 isn't 15.
 pub fn Sentence.letters(self) -> Text {
-  updated = @updated_words()
-  var joined = ""
-  for part in (updated else @words).flat_map(word => word.spelling.split('\'').list()) {
-    if is_digit(joined.bytes.last()) and is_digit(part.bytes.first()) { joined.push(' ') }
-    joined.add(part)
-  }
+  @with_words_to_compare(spoken => {
+    var joined = ""
+    for part in spoken.flat_map(word => word.spelling.split('\'').list()) {
+      if is_digit(joined.bytes.last()) and is_digit(part.bytes.first()) { joined.push(' ') }
+      joined.add(part)
+    }
 
-  joined
+    joined
+  })
 }
 
 fn is_digit(byte: u8?) -> Bool { byte is some('0'..='9') }
@@ -112,9 +80,10 @@ fn is_digit(byte: u8?) -> Bool { byte is some('0'..='9') }
 pub fn Sentence.last_spellings(self) -> List<Text> {
   claim every spelling: Text { result.has(spelling) == @lists(0, spelling) }
 
-  updated = @updated_words()
-  last = (updated else @words).last() else return []
-  [last.spelling] + last.variants
+  @with_words_to_compare(spoken => {
+    last = spoken.last() else return List<Text>()
+    [last.spelling] + last.variants
+  })
 }
 
 // Returns each word's spellings, from the last word to the first.
@@ -126,8 +95,9 @@ pub fn Sentence.spellings(self) -> List<Set<Text>> {
     }
   }
 
-  updated = @updated_words()
-  (updated else @words).reversed().map(word => Set.of([word.spelling] + word.variants))
+  @with_words_to_compare(spoken => {
+    spoken.reversed().map(word => Set.of([word.spelling] + word.variants))
+  })
 }
 
 // Compares its words with these, from the last to the first. Returns how far back each one is that
@@ -142,20 +112,22 @@ pub fn Sentence.words_unlike(self, spellings: [Set<Text>]) -> List<Size>? {
     }
   }
 
-  updated = @updated_words()
-  spoken = updated else @words
-  if spoken.size != spellings.size { return none }
-  List
-    .filled_by(spoken.size, back => Size(back))
-    .filter(back => not spoken[spoken.size - 1 - back].accepts_any(spellings[back]))
+  @with_words_to_compare(spoken => {
+    if spoken.size != spellings.size { return none }
+    some(
+      List
+        .filled_by(spoken.size, back => Size(back))
+        .filter(back => not spoken[spoken.size - 1 - back].accepts_any(spellings[back]))
+    )
+  })
 }
 
 pub fn Sentence.lists_any(self, back: Size, wanted: Set<Text>) -> Bool {
   claim result == any spelling: Text { wanted.has(spelling) and @lists(back, spelling) }
 
-  updated = @updated_words()
-  spoken = updated else @words
-  spoken.get(spoken.size - 1 - back) is some(word) and word.accepts_any(wanted)
+  @with_words_to_compare(spoken => {
+    spoken.get(spoken.size - 1 - back) is some(word) and word.accepts_any(wanted)
+  })
 }
 
 fn Word.accepts_any(self, wanted: Set<Text>) -> Bool {
@@ -164,13 +136,13 @@ fn Word.accepts_any(self, wanted: Set<Text>) -> Bool {
   wanted.has(@spelling) or @variants.any(variant => wanted.has(variant))
 }
 
-pub spec fn Sentence.word_count(self) -> Int { @whole_words().size }
+pub spec fn Sentence.word_count(self) -> Int { @words_to_compare().size }
 
 // Whether this is a spelling of the word that's `back` words before the last.
 pub spec fn Sentence.lists(self, back: Int, spelling: Str) -> Bool {
   opaque
 
-  @whole_words().get(@word_count() - 1 - back) is some(word) and is_spelling_of(word, spelling)
+  @words_to_compare().get(@word_count() - 1 - back) is some(word) and is_spelling_of(word, spelling)
 }
 
 spec fn is_spelling_of(word: Word, spelling: Str) -> Bool {

@@ -13,7 +13,7 @@ test "key words and variants are found whatever their case" {
 }
 
 test "a word that's spoken twice is two key words" {
-  expect marked("Dog eats dog", ["dog", "dog"], []).key_words() == ["dog", "dog"]
+  expect key_words_in(marked("Dog eats dog", ["dog", "dog"], []).words) == ["dog", "dog"]
 }
 
 test "marking that can't be applied is refused" {

@@ -53,10 +53,7 @@ pub fn with_plain_i(folded: Str) -> Text {
 // Phones put curly quotes in place of the apostrophe that was typed, and many European keyboards
 // invite an accent.
 fn is_apostrophe(char: Char, edition: Edition) -> Bool {
-  match edition {
-    :first => char is '\'' | '‘' | '’' | 'ʼ'
-    :second | :third | :fourth => char is '\'' | '‘' | '’' | 'ʼ' | '´' | '`'
-  }
+  char is '\'' | '‘' | '’' | 'ʼ' or (char is '´' | '`' and edition.takes_accents_for_apostrophes())
 }
 
 fn is_part_of_word(char: Char) -> Bool {
