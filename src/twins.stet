@@ -1,5 +1,8 @@
 // The rule that a sentence has only one id. What a listener has heard is known by its id, so with
 // two they could be dealt it twice.
+//
+// A sentence has a row in the bank, and a copy in each study that has it. This file takes those
+// together, and twin_words.stet reads a single one. That also says why words are counted backward.
 part of state
 
 // Whether no two ids stand for the same sentence, in any mix of the spellings that are listed.
@@ -52,6 +55,7 @@ pub fn State.has_twin(self, id: Str) -> Bool {
     }
   }
 
+  // A twin has to share a spelling of the last word, so the indexes narrow the search to those.
   var candidates = Set<Text>()
   for ending in endings {
     invariant every done in endings {
@@ -138,11 +142,20 @@ fn State.can_be_written(self, id: Str, spellings: [Set<Text>]) -> Bool {
         any spelling: Text { wanted.has(spelling) and @lists(id, back, spelling) }
       })
 
-  some(some(unlike)) = @sentences.read(id, found => found.words_unlike(spellings)) else return false
+  // Each word needs a match in the bank's row, or failing that in any copy. Gathering them all with
+  // `spellings_of` would be simpler, but too slow for a sentence that's in hundreds of studies.
+  unlike_in_bank = @words_unlike_in_bank(id, spellings) else return false
   copies = @copies_of(id)
-  unlike.all(back => {
-    copies.any(key => @pools.read(key, found => found.lists_any(back, spellings[back])) == true)
-  })
+  unlike_in_bank.all(back => copies.any(key => @copy_lists_any(key, back, spellings[back])))
+}
+
+// Returns none if the bank doesn't have the sentence, or if it has a different number of words.
+fn State.words_unlike_in_bank(self, id: Str, spellings: [Set<Text>]) -> List<Size>? {
+  try @sentences.read(id, found => found.words_unlike(spellings))
+}
+
+fn State.copy_lists_any(self, key: (Text, Text), back: Size, wanted: Set<Text>) -> Bool {
+  @pools.read(key, found => found.lists_any(back, wanted)) == true
 }
 
 // A change is only checked for the bank's rows that it saves, and this shows that that's enough.

@@ -1,12 +1,45 @@
-// A sentence has all the variants that the bank and any study list for it, taken together.
+// Telling that two sentences are the same. Each has all the variants that the bank and any study
+// list for it, taken together.
 import json
 import server/scenarios { Reply, TestClient }
 import ./scenes {
   add_sentence, add_sentences, add_study, admin, close_study, enroll_in, marked_answers, post_study,
   send_answer, sign_up, trials_of, with_server,
 }
+import ./sentence { marked, Sentence }
+import ./state { State }
 
-with scenarios
+// Whether a bank that has both takes them for the same sentence.
+fn are_twins(one: Sentence, other: Sentence) -> Bool {
+  var state = State {}
+  state.sentences.insert("one", one)
+  state.sentences.insert("other", Sentence { ..other, recording: "b.wav" })
+  state.has_twin("one")
+}
+
+test "two sentences are the same if each pair of words shares a spelling" {
+  grey = marked("The grey cat.", ["cat"], [("grey", ["gray"])])
+  gray = marked("the GRAY cat", ["gray"], [])
+  expect are_twins(grey, gray) and are_twins(gray, grey)
+  expect not are_twins(grey, marked("The grey cap", ["cap"], []))
+  expect not are_twins(grey, marked("The grey cat sat", ["cat"], []))
+  expect not are_twins(grey, marked("The cat grey", ["cat"], []))
+}
+
+test "a sentence's letters run together, but its numbers don't" {
+  expect marked("It's 1.5 kg, or 3 1/3 lb.", ["kg"], []).letters() == "its1 5kgor3 1 3lb"
+}
+
+test "a sentence that was stored with broken words is the same as any spelling that it accepted" {
+  stored = Sentence("It´s Jon´s", "a.wav", ["jon"], Map.of_pairs([("jon", ["john"])]), :first)
+  for text in ["It's Jon's", "It´s John´s"] {
+    added = marked(text, ["it's"], [])
+    expect are_twins(stored, added) and are_twins(added, stored)
+    expect stored.last_spellings().has(added.last_spellings()[0])
+  }
+
+  expect not are_twins(stored, marked("It's Jon", ["jon"], []))
+}
 
 // Each pair is a word and its one variant.
 fn marking(key_words: List<Text>, variants: [(Text, Text)]) -> json.Writer {
@@ -23,7 +56,7 @@ fn mark_afresh(ada: TestClient, id: Str, key_words: List<Text>, variants: [(Text
   ada.put("/sentences/{id}/marking", marking(key_words, variants).finish()).status()
 }
 
-test "a sentence is refused if it mixes the spellings of two lists" {
+test "a sentence is refused if it mixes the spellings of two lists" with scenarios {
   with_server(() => {
     (ada, ann) = (admin(), sign_up("ann"))
     others = add_sentences(ada, "red", 3)
@@ -47,7 +80,8 @@ test "a sentence is refused if it mixes the spellings of two lists" {
   })
 }
 
-test "a marking is refused if, with a study's variants, it makes two sentences the same" {
+test "a marking is refused if, with a study's variants, it makes two sentences the same"
+    with scenarios {
   with_server(() => {
     ada = admin()
     id = add(ada, "The grey harbour slept.", ["grey"], [("grey", "gray")]).text_at("id")
@@ -59,7 +93,7 @@ test "a marking is refused if, with a study's variants, it makes two sentences t
   })
 }
 
-test "a variant that no study has is forgotten when it's dropped" {
+test "a variant that no study has is forgotten when it's dropped" with scenarios {
   with_server(() => {
     ada = admin()
     id = add(ada, "The grey neighbour waved.", ["grey"], [("grey", "gray")]).text_at("id")
@@ -93,7 +127,7 @@ fn Known.is_new_to(self, bank: [Known]) -> Bool {
 
 test "whatever is done, the bank refuses just what would let two sentences be written alike" (
   steps: Steps,
-) {
+) with scenarios {
   with_server(() => {
     ada = admin()
     others = add_sentences(ada, "red", 3)
