@@ -6,7 +6,7 @@ limits src/main.stet
   may read $BACKUP_SENT
   // `including` lets an operator link a subfolder to another disk, which they name in MORE_DATA.
   may edit ($DATA or data) including $MORE_DATA
-  // The proofs of the rules in src/state.stet leave out any change that calls this.
+  // The proofs of the rules in src/rules.stet leave out any change that calls this.
   nobody may use saved_state.Tx.skip_proof
   // An email address is only a name here. This misses a member who has one, so use `any_by_name`.
   nobody may use members.Members.by_name

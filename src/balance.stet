@@ -1,22 +1,15 @@
-// The rules that keep a saved playlist balanced. It's saved whole with its enrollment, and never
-// gains a trial afterward.
+// The rule that a playlist is saved with every condition equally often.
 part of state
 
-fn deals_when_enrolling(before: State, after: State) -> Bool {
-  after.trials.all_changes(before.trials, ((listener, _), _, now) => {
-    trial = now else return true
-    design = (after.studies.get(trial.study) else return false).design
-    not before.enrollments.has((trial.study, listener))
-      and after.enrollments.has((trial.study, listener))
-      and 1 <= trial.position <= design.playlist_size()
-      and trial.condition < design.condition_count()
-  })
-}
-
-fn enrolls_with_balance(before: State, after: State) -> Bool {
-  after.enrollments.all_changes(before.enrollments, ((study, listener), _, _) => {
+fn check_balanced(before: State, after: State, edit tx: Tx) {
+  holds = after.enrollments.all_changes(before.enrollments, ((study, listener), _, _) => {
     after.studies.get(study) is some(found) and after.is_balanced(study, listener, found.design)
   })
+
+  tx.guard_rule("an enrollment has every condition equally often", holds)
+  if not tx.skips_proof {
+    proved require if before.is_valid() { holds }
+  }
 }
 
 pub spec fn State.has_balanced_playlist(self, study: Str, listener: Str, design: Design) -> Bool {

@@ -31,15 +31,24 @@ spec fn State.lists(self, id: Str, back: Int, spelling: Str) -> Bool {
 }
 
 // The index isn't unique, and only new rows are checked, since an older bank may have such a pair.
-fn adds_new_letters(before: State, after: State) -> Bool {
-  after.sentences.all_changes(before.sentences, (_, was, now) => match (was, now) {
+// This is the one rule that a request may break, and it then gets 409 with the message.
+fn check_new_letters(before: State, after: State, edit tx: Tx) {
+  holds = after.sentences.all_changes(before.sentences, (_, was, now) => match (was, now) {
     (none, some(added)) => after.sentences.count_by(it => it.letters, added.letters()) == 1
     else => true
   })
+
+  tx.guard_rule(
+    "a new sentence doesn't have another's letters",
+    holds,
+    message: "The bank already has that sentence.",
+  )
 }
 
-fn adds_no_twins(before: State, after: State) -> Bool {
-  after.sentences.all_changes(before.sentences, (id, _, _) => not after.has_twin(id))
+fn check_no_twins(before: State, after: State, edit tx: Tx) {
+  holds = after.sentences.all_changes(before.sentences, (id, _, _) => not after.has_twin(id))
+  kept = tx.keeps_rule("a sentence has only one id", holds)
+  proved require kept
 }
 
 // Whether the bank also has this sentence under another id. The studies' copies count, since they
