@@ -132,7 +132,7 @@ fn closed_up(front: Str, back: Str) -> Text? {
   front + back
 }
 
-// Every way in which the spoken word at `at` could be credited, by the ticket's words.
+// Every way in which the spoken word at `at` could be credited, as README.md lists them.
 fn credits(spoken: [Word], typed: [Text], at: Size) -> List<Outcome> {
   own = spellings(spoken[at])
   before = if at > 0 { spellings(spoken[at - 1]) } else { [] }
@@ -197,7 +197,7 @@ test "the alignment is a possible one, with the most key words, fewest slips and
   for _ in 0..50 {
     (spoken, typed) = (random_sentence(edit rng), random_answer(edit rng))
     var rank: Rank = (0, 0, 0), next = 0
-    for at, outcome in align(spoken, typed, :third) {
+    for at, outcome in align(spoken, typed, editions.current) {
       (from, to) = taken(outcome) else continue
       expect from >= next
         and (outcome is :mistaken_for(_) or credits(spoken, typed, at).has(outcome))
@@ -213,7 +213,7 @@ test "forgiving spaces either credits more key words, or changes nothing" (seed:
   var rng = random.new(seed)
   for _ in 0..200 {
     (spoken, typed) = (random_sentence(edit rng), random_answer(edit rng))
-    (before, now) = (align(spoken, typed, :second), align(spoken, typed, :third))
+    (before, now) = (align(spoken, typed, :second), align(spoken, typed, editions.current))
     expect now == before or count_credited(spoken, now) > count_credited(spoken, before)
   }
 }

@@ -144,6 +144,11 @@ pub fn small(seed: u64) -> Plan {
   }
 }
 
+// Unicode has 17 planes of 65,536 code points.
+pub fn characters_in(plane: Size) -> List<Char> {
+  List.filled_by(1 << 16, at => u32((plane << 16) + at)).filter_map(code => Char.of(code))
+}
+
 // Has the character inside a word, between digits, at a word's ends and by itself.
 pub fn uses_of(char: Char) -> Text { "a{char}b 1{char}2 {char}d{char} {char}" }
 

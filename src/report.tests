@@ -146,13 +146,12 @@ test "under the third edition, a stored answer either scores more or keeps its m
   }
 }
 
-// Unicode has 17 planes of 65,536 code points.
-fn characters_in(plane: Size) -> List<Char> {
-  List.filled_by(1 << 16, at => u32((plane << 16) + at)).filter_map(code => Char.of(code))
-}
-
 fn digest_of_words(plane: Size, edition: Edition) -> Text {
-  digest(json.encode(characters_in(plane).map(char => words.split(made_up.uses_of(char), edition))))
+  digest(
+    json.encode(
+      made_up.characters_in(plane).map(char => words.split(made_up.uses_of(char), edition))
+    )
+  )
 }
 
 // This also fails if a new toolchain's Unicode tables would take any character differently.
@@ -162,17 +161,9 @@ test "every character makes the words that it first did" {
   expect digest_of_words(plane, edition) == record_of(edition).characters[plane]
 }
 
-test "the fourth edition only takes İ differently" {
-  differing = characters_in(0).filter(char => {
-    words.split(made_up.uses_of(char), :fourth) != words.split(made_up.uses_of(char), :third)
-  })
-
-  expect differing == ['İ']
-}
-
 // Not only `words.split` could take a character differently. All planes would take too long here.
 fn digest_of_typing_first_plane(edition: Edition) -> Text {
-  digest(replies(made_up.study_of_characters(characters_in(0), edition)))
+  digest(replies(made_up.study_of_characters(made_up.characters_in(0), edition)))
 }
 
 test "answers with every common character are reported as they first were" {

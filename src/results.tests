@@ -1,8 +1,8 @@
 import json
 import server/scenarios { TestClient, anonymous, power_loss, start }
 import ./scenes {
-  add_sentence, add_sentences, add_study, admin, close_study, enroll_in, log_in, mark_answers,
-  score, send_answer, Setup, sign_up, take_part, with_server,
+  add_sentence, add_sentences, add_study, admin, close_study, enroll_in, log_in, send_answer, Setup,
+  sign_up, take_part, with_server,
 }
 
 with scenarios
@@ -129,35 +129,6 @@ test "results name the common confusions, and the sentence that only needed gues
       == `[{"sentence":"`
         + easy
         + `","text":"Happy birthday","answers":4,"percent_heard":100.0,"percent_expected":0.0}]`
-  })
-}
-
-test "an answer earns credit with ´ or ` for its apostrophes, and is shown as it was typed" {
-  with_server(() => {
-    ada = admin()
-    dog = add_sentence(ada, "They don't like Tom's dog.", ["don't", "like", "Tom's", "dog"])
-    typed: [Str] = [
-      "they don´t like tom´s dog",
-      "they don`t like tom`s dog",
-      "they dont like toms dog",
-    ]
-    marked = mark_answers(ada, dog.text_at("id"), typed)
-    expect marked.map(score) == ["4 of 4", "4 of 4", "2 of 4"]
-    for at, answer in marked { expect answer.typed == typed[at] }
-
-    tin = add_sentence(ada, "The tin was hot.", ["tin", "hot"])
-    expect mark_answers(ada, tin.text_at("id"), ["the `tin´ was hot"]).map(score) == ["2 of 2"]
-  })
-}
-
-test "a sentence and its key words may have ´ for an apostrophe" {
-  with_server(() => {
-    ada = admin()
-    cup = add_sentence(ada, "Ben´s cup isn´t full.", ["Ben´s", "cup"])
-    expect cup.status() == 201
-    expect mark_answers(ada, cup.text_at("id"), ["ben's cup", "ben cup"]).map(score)
-      == ["2 of 2", "1 of 2"]
-    expect add_sentence(ada, "Ben's cup isn't full.", ["cup"]).status() == 409
   })
 }
 

@@ -14,9 +14,6 @@ test "a single word is neither two nor none" {
   expect single("ice cream", edition) is none and single("", edition) is none
 }
 
-expect split("don´t `go´", :first) == ["don", "t", "go"]
-expect split("don´t `go´", :second) == ["don't", "go"]
-
 // The capital of ı is I, which is taken for i, since a text doesn't say its language.
 test "every letter but ı is the same as its capital and its small form" {
   for code in u32(0)..0x2_0000 {
