@@ -7,8 +7,44 @@ import server/private_rows { Private }
 import ./design { Design, NoiseLevel, Setting }
 import ./editions { Edition }
 import ./sentence { KeyWords, Sentence, Spelling, Spellings, Variants }
-import ./state { Answer, Enrollment, State, Study, Trial }
+import ./state { Answer, Enrollment, State, Study, Trial, Typed }
 import ./words
+
+// Every made-up study is saved by this and `add_listener`. `pool` has each sentence with its id.
+pub fn add_closed_study(
+  edit state: State,
+  id: Str,
+  design: Design,
+  edition: Edition,
+  pool: [(Text, Sentence)],
+) {
+  state.studies.insert(id, Study {
+    title: "Made up",
+    design,
+    is_closed: true,
+    closed_under: edition,
+  })
+
+  for (sentence_id, sentence) in pool { state.pools.insert((id, sentence_id), sentence) }
+}
+
+// One trial of a playlist. `typed` is none if it wasn't answered.
+pub data Dealt { sentence: Text, condition: Size, typed: Typed? }
+
+// The name is the listener's id too.
+pub fn add_listener(edit state: State, study: Str, name: Str, playlist: [Dealt]) {
+  state.enrollments.insert((study, name), Enrollment { name })
+  for at, dealt in playlist {
+    state.trials.insert((name, dealt.sentence), Trial {
+      study,
+      position: at + 1,
+      condition: dealt.condition,
+    })
+
+    typed = dealt.typed else continue
+    state.answers.insert((study, name, dealt.sentence), Private(study, Answer { typed }))
+  }
+}
 
 // `curves` has a row for each setting, with the percentage of words that it lets through at each
 // level. Nobody answers where that's `unplayed`.
@@ -75,38 +111,43 @@ fn transcribe(sentence: Sentence, percent: Int, edit rng: Rng) -> Text {
 
 // Listeners are named "0", "1" and so on, and so are the settings. Sentences' ids begin with the
 // study's.
-pub fn add_closed_study(edit state: State, id: Str, plan: Plan, seed: u64, edition: Edition) {
+pub fn add_planned_study(edit state: State, id: Str, plan: Plan, seed: u64, edition: Edition) {
   var rng = random.new(seed)
   settings = List.filled_by(plan.curves.size, at => Setting("{at}"))
   design = Design(settings, copy levels[..plan.curves[0].size], plan.repeats)
-  state.studies.insert(id, Study {
-    title: "Made up",
-    design,
-    is_closed: true,
-    closed_under: edition,
-  })
-
   var pool = List<(Text, Sentence, Int)>()
   for number in 0..plan.sentence_count {
     sentence = make_sentence(number, edition, edit rng)
-    state.pools.insert((id, "{id}-{number}"), sentence)
     pool.push(("{id}-{number}", sentence, if number % 4 == 0 { rng.between(0, 70) } else { 0 }))
   }
 
+  add_closed_study(edit state, id, design, edition, pool.map(it => (it.0, it.1)))
   for number in 0..plan.listener_count {
-    listener = "{number}"
-    state.enrollments.insert((id, listener), Enrollment { name: listener })
     rng.shuffle(edit pool)
     gives_up_at = rng.below(4 * design.playlist_size())
+    var playlist = List<Dealt>()
     for at, (sentence_id, sentence, ease) in pool[..design.playlist_size()] {
       condition = (at + number) % design.condition_count()
-      state.trials.insert((listener, sentence_id), Trial { study: id, position: at + 1, condition })
       percent = plan.curves[condition % settings.size][condition / settings.size]
-      if percent == unplayed or at >= gives_up_at or rng.below(10) == 0 { continue }
-      typed = transcribe(sentence, percent + ease, edit rng)
-      state.answers.insert((id, listener, sentence_id), Private(id, Answer { typed }))
+      is_skipped = percent == unplayed or at >= gives_up_at or rng.below(10) == 0
+      typed: Typed? = if is_skipped {
+        none
+      } else {
+        Typed(transcribe(sentence, percent + ease, edit rng))
+      }
+
+      playlist.push(Dealt { sentence: sentence_id, condition, typed })
     }
+
+    add_listener(edit state, id, "{number}", playlist)
   }
+}
+
+// Here and below, a State that's returned has just one study, whose id is "study".
+pub fn planned_study(plan: Plan, seed: u64, edition: Edition) -> State {
+  var state = State {}
+  add_planned_study(edit state, "study", plan, seed, edition)
+  state
 }
 
 // It has each kind of curve, and more confusions than are reported.
@@ -155,21 +196,13 @@ pub fn uses_of(char: Char) -> Text { "a{char}b 1{char}2 {char}d{char} {char}" }
 // Its one listener gives each of these answers to its sentence.
 fn study_of_answers(answers: [(Sentence, Text)], edition: Edition) -> State {
   var state = State {}
-  design = Design(["on"], [50, 60], 1)
-  state.studies.insert("study", Study {
-    title: "Made up",
-    design,
-    is_closed: true,
-    closed_under: edition,
+  pool = List.filled_by(answers.size, at => ("{at}", answers[at].0))
+  add_closed_study(edit state, "study", Design(["on"], [50, 60], 1), edition, pool)
+  playlist = List.filled_by(answers.size, at => {
+    Dealt { sentence: "{at}", condition: 0, typed: Typed(answers[at].1) }
   })
 
-  state.enrollments.insert(("study", "0"), Enrollment { name: "0" })
-  for at, (sentence, typed) in answers {
-    state.pools.insert(("study", "{at}"), sentence)
-    state.trials.insert(("0", "{at}"), Trial { study: "study", position: at + 1, condition: 0 })
-    state.answers.insert(("study", "0", "{at}"), Private("study", Answer { typed }))
-  }
-
+  add_listener(edit state, "study", "0", playlist)
   state
 }
 

@@ -1,14 +1,13 @@
 import codec
 import sha256
 import tasks
-import server/private_rows { Private }
 import ./design { max_playlist_size, NoiseLevel }
 import ./editions { Edition }
 import ./enrollment { max_trials_per_study }
-import ./made_up { Plan }
+import ./made_up { Dealt }
 import ./results as routes
 import ./sentence { KeyWords, max_words, Sentence, SentenceText, Spelling }
-import ./state { Answer, Enrollment, Study, Typed }
+import ./state { Typed }
 
 // A closed study's results must never change, but they aren't stored. So the files in recorded/
 // have what each edition first reported of some made-up studies.
@@ -77,12 +76,6 @@ fn record_of(edition: Edition) -> Record {
 
 fn lines_of(recorded: [u8]) -> List<Text> { recorded.utf8_lossy().lines().map(line => Text(line)) }
 
-fn only_study(plan: Plan, seed: u64, edition: Edition) -> State {
-  var state = State {}
-  made_up.add_closed_study(edit state, "study", plan, seed, edition)
-  state
-}
-
 // It has a line for each object, so that a difference is easy to find.
 fn results_as_lines(state: State) -> List<Text> {
   json.encode(results(state, "study")).replace(`{"`, "\n" + `{"`).trim().lines().map(it => Text(it))
@@ -99,13 +92,15 @@ fn digest(text: Str) -> Text { codec.hex(sha256.sha256(text)[..8]) }
 
 fn digest_of_fifty_small_studies(batch: Size, edition: Edition) -> Text {
   seeds = List.filled_by(50, at => u64(50 * batch + at))
-  digest(seeds.map(seed => replies(only_study(made_up.small(seed), seed, edition))).join(""))
+  digest(
+    seeds.map(seed => replies(made_up.planned_study(made_up.small(seed), seed, edition))).join("")
+  )
 }
 
 test "a large and messy study is reported as it first was" {
   set_time_limit(120s)
   edition = each(Edition.all)
-  state = only_study(made_up.large, 0, edition)
+  state = made_up.planned_study(made_up.large, 0, edition)
   (reported, recorded) = (results_as_lines(state), record_of(edition).large)
   for at, line in recorded { expect reported.get(at) == line }
   expect reported.size == recorded.size
@@ -177,8 +172,8 @@ test "the counts agree with a plain recount, beside another study with the same 
   seed: u64,
   edition: Edition,
 ) {
-  var state = only_study(made_up.small(seed), seed, edition)
-  made_up.add_closed_study(edit state, "study2", made_up.small(~seed), ~seed, edition)
+  var state = made_up.planned_study(made_up.small(seed), seed, edition)
+  made_up.add_planned_study(edit state, "study2", made_up.small(~seed), ~seed, edition)
   (design, broken) = (state.study("study").design, seal.break_seal(state, "study"))
   trials = state.trials.all().to_list().filter(((_, trial)) => trial.study == "study")
   var marks = Map<(Text, NoiseLevel), List<Mark>>()
@@ -217,7 +212,11 @@ test "listeners' thresholds and comparisons are reported as they first were" {
   edition = each(Edition.all)
   var listed = "", compared = ""
   for seed in u64(0)..=1_000 {
-    state = only_study(if seed == 0 { made_up.large } else { made_up.small(seed) }, seed, edition)
+    state = made_up.planned_study(
+      if seed == 0 { made_up.large } else { made_up.small(seed) },
+      seed,
+      edition,
+    )
     listed.add(json.encode(all_thresholds(state)))
     compared.add(json.encode(all_comparisons(state)))
   }
@@ -230,8 +229,8 @@ test "the listeners' key words add up to the results', beside another study of t
   seed: u64,
   edition: Edition,
 ) {
-  var state = only_study(made_up.small(seed), seed, edition)
-  made_up.add_closed_study(edit state, "study2", made_up.small(~seed), ~seed, edition)
+  var state = made_up.planned_study(made_up.small(seed), seed, edition)
+  made_up.add_planned_study(edit state, "study2", made_up.small(~seed), ~seed, edition)
   (reported, listed) = (results(state, "study"), all_thresholds(state))
   expect listed.size == reported.listeners
   expect listed.sum(item => item.answered) == reported.answers
@@ -248,15 +247,11 @@ test "a listener's only answer is counted by the edition that the study closed u
   (edition, heard) = each((Edition.first, 2), (Edition.second, 4))
   var state = State {}
   design = Design(["off", "on"], [60, 70], 1)
-  study = Study { title: "Pilot", design, is_closed: true, closed_under: edition }
   key_words: KeyWords = ["don't", "like", "Tom's", "dog"]
   sentence = Sentence("They don't like Tom's dog.", "a.wav", key_words, Map(), :first)
-  answer = Answer { typed: "they don´t like tom´s dog" }
-  state.studies.insert("study", study)
-  state.pools.insert(("study", "dog"), sentence)
-  state.enrollments.insert(("study", "ann"), Enrollment { name: "ann" })
-  state.trials.insert(("ann", "dog"), Trial { study: "study", position: 1, condition: 0 })
-  state.answers.insert(("study", "ann", "dog"), Private("study", answer))
+  made_up.add_closed_study(edit state, "study", design, edition, [("dog", sentence)])
+  dealt = Dealt { sentence: "dog", condition: 0, typed: "they don´t like tom´s dog" }
+  made_up.add_listener(edit state, "study", "ann", [dealt])
 
   [ann] = all_thresholds(state) else panic("it has one listener")
   expect ann.settings[0].levels.map(it => (Int(it.heard), Int(it.total))) == [(heard, 4), (0, 0)]
@@ -269,26 +264,17 @@ fn largest_study(different_key_words: Size, wrong_word: fn(Int) -> Text) -> Stat
   key_words = KeyWords(List.filled_by(max_words, at => Spelling("word{at % different_key_words}")))
   var state = State {}
   design = Design(["on"], [50, 60], max_playlist_size / 2)
-  state.studies.insert("study", Study {
-    title: "Largest",
-    design,
-    is_closed: true,
-    closed_under: editions.current,
-  })
-
   sentence = Sentence(SentenceText(key_words.join(" ")), "a.wav", key_words, Map())
-  for at in 0..max_playlist_size { state.pools.insert(("study", "{at}"), sentence) }
+  pool = List.filled_by(max_playlist_size, at => ("{at}", sentence))
+  made_up.add_closed_study(edit state, "study", design, editions.current, pool)
   for number in 0..max_trials_per_study / max_playlist_size {
-    listener = "{number}"
-    state.enrollments.insert(("study", listener), Enrollment { name: listener })
-    for at in 0..max_playlist_size {
-      trial = Trial { study: "study", position: at + 1, condition: at % 2 }
-      state.trials.insert((listener, "{at}"), trial)
+    playlist = List.filled_by(max_playlist_size, at => {
       first = (number * max_playlist_size + at) * max_words
       wrong = List.filled_by(max_words, n => wrong_word(first + n))
-      answer = Answer { typed: Typed(wrong.join(" ")) }
-      state.answers.insert(("study", listener, "{at}"), Private("study", answer))
-    }
+      Dealt { sentence: "{at}", condition: at % 2, typed: Typed(wrong.join(" ")) }
+    })
+
+    made_up.add_listener(edit state, "study", "{number}", playlist)
   }
 
   state
@@ -326,19 +312,14 @@ test "the largest study is reported in a request's memory when folding doubles i
 fn study_of_most_listeners() -> State {
   var state = State {}
   design = Design(["off", "on"], [60, 70], 1)
-  study = Study { title: "Widest", design, is_closed: true, closed_under: editions.current }
-  state.studies.insert("study", study)
   sentence = Sentence("Big red fox ran", "a.wav", ["big", "red", "fox", "ran"], Map())
-  for at in 0..4 { state.pools.insert(("study", "{at}"), sentence) }
+  pool = List.filled_by(4, at => ("{at}", sentence))
+  made_up.add_closed_study(edit state, "study", design, editions.current, pool)
   for number in 0..max_trials_per_study / 4 {
-    listener = "{number}"
-    state.enrollments.insert(("study", listener), Enrollment { name: listener })
     typed: [Str] = [sentence.text, sentence.text, "", if number % 4 > 0 { "fox" } else { "" }]
-    for at, text in typed {
-      trial = Trial { study: "study", position: at + 1, condition: at }
-      state.trials.insert((listener, "{at}"), trial)
-      state.answers.insert(("study", listener, "{at}"), Private("study", Answer { typed: text }))
-    }
+    playlist =
+      List.filled_by(4, at => Dealt { sentence: "{at}", condition: at, typed: Typed(typed[at]) })
+    made_up.add_listener(edit state, "study", "{number}", playlist)
   }
 
   state
