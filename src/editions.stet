@@ -3,7 +3,7 @@
 //
 // So never change what an edition does. Add a case, make it `current`, and have the code that
 // differs ask a method here. If it finds a sentence's words differently, add a step to repairs.stet
-// for those that are already stored. report.tests then asks for a record of what it reports.
+// for those that are already stored. editions.tests then asks for a record of what it reports.
 
 pub type Edition =
   | first

@@ -1,7 +1,7 @@
 // Makes up closed studies, with careless typists and settings that misbehave. A seed always gives
 // the same study, and the dealer isn't used, so that it can change without changing these.
 //
-// report.tests compares their results with a record, so any edit here needs a new record.
+// editions.tests compares their results with a record, so no edit here may change what they hold.
 import random { Rng }
 import server/private_rows { Private }
 import ./design { Design, NoiseLevel, Setting }

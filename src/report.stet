@@ -1,5 +1,5 @@
 // What's reported of a closed study. Nothing that this reads can change after closing, so it works
-// each reply out afresh, by the edition that the study closed under. report.tests holds each
+// each reply out afresh, by the edition that the study closed under. editions.tests holds each
 // edition to what it first reported.
 part report_spec
 

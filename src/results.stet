@@ -6,7 +6,7 @@ import ./paging { Listing, Wanted }
 import ./report { Answers, Comparisons, ListenerThresholds, Results }
 import ./state { database }
 
-// The largest study can need more than a request usually gets. report.tests tries the worst cases.
+// The largest study can need more than a request usually gets. largest.tests tries the worst cases.
 pub const max_memory = 512 << 20
 
 pub fn add_routes(edit router: http.Router<Text>) {
