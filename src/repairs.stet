@@ -6,7 +6,7 @@ type Purpose = marking | comparing
 
 // Makes each repair that this edition calls for, oldest first. Returns none if there's nothing to
 // repair, which is usual, so that the stored words needn't be copied.
-fn Sentence.repaired_words(self, edition: Edition, purpose: Purpose) -> List<Word>? {
+inline fn Sentence.repaired_words(self, edition: Edition, purpose: Purpose) -> List<Word>? {
   // The indexes call this for every row as the server starts.
   claim never panics
   claim terminates

@@ -75,18 +75,16 @@ pub fn Sentence.words_unlike(self, spellings: [Set<Text>]) -> List<Size>? {
   @with_words_to_compare<List<Size>?>(spoken => {
     if spoken.size != spellings.size { return none }
     places = List.filled_by(spoken.size, back => Size(back))
-    places.filter(back => not has_any_at(spoken, back, spellings[back]))
+    places.filter(back => not spoken[spoken.size - 1 - back].accepts_any(spellings[back]))
   })
 }
 
 pub fn Sentence.lists_any(self, back: Size, wanted: Set<Text>) -> Bool {
   claim result == any spelling: Text { wanted.has(spelling) and @lists(back, spelling) }
 
-  @with_words_to_compare(spoken => has_any_at(spoken, back, wanted))
-}
-
-fn has_any_at(spoken: [Word], back: Size, wanted: Set<Text>) -> Bool {
-  spoken.get(spoken.size - 1 - back) is some(word) and word.accepts_any(wanted)
+  @with_words_to_compare(spoken => {
+    spoken.get(spoken.size - 1 - back) is some(word) and word.accepts_any(wanted)
+  })
 }
 
 fn Word.accepts_any(self, wanted: Set<Text>) -> Bool {
