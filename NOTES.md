@@ -53,9 +53,8 @@ These are the ones that neither SPEC.md nor README.md gives.
 - Among alignments with equally many key words and equally few slips, the one with the most other
   words right wins. A wrong word is then paired with the spoken word whose beginning and end it shares
   most of.
-- A word that was stored in pieces, such as "Pat´s", is one key word if any piece was key. A key piece,
-  such as "Pat", still earns it, and the bank lists that as a variant until the sentence is marked
-  afresh. That variant doesn't keep another sentence out of the bank.
+- A word that was stored in pieces, such as "Pat´s", is one key word if any piece was key. The bank
+  lists each key piece as a variant of it, until the sentence is marked afresh.
 - A sentence that was stored with both "İyi" and "iyi" has one word twice. Each is a key word if either
   was, and has the variants of both.
 

@@ -1,37 +1,113 @@
 # Sentences Through the Noise
 
-An HTTP service that compares noise reduction settings. It deals each listener a balanced playlist,
-and keeps what they type under seal. Once a study has closed, it reports the noise level at which
-each setting let half of the key words through, and whether a gap between two settings is more than
-chance. The institute keeps and plays the audio.
+This is an HTTP service for comparing noise reduction settings, such as those of a hearing aid. A
+hearing institute plays recorded sentences to volunteers through background noise, and they type what
+they heard. The service decides what each volunteer is played, and keeps what they type under seal.
+Afterward it reports how much noise each setting let them understand speech through, and whether a gap
+between two settings is more than chance. The institute keeps and plays the audio.
+
+## How a study works
+
+1. Researchers add sentences to the **bank**. Each has **key words**, which are the ones that count
+   toward a score. A word may also have **variants**, which are other spellings that do as well.
+   Together, those are the sentence's **marking**.
+2. A researcher makes a **study** from some of those sentences, the **settings** to compare and some
+   **noise levels** in decibels. A higher level is more noise.
+3. Volunteers join as **listeners**, and a researcher enrolls them. Each is dealt a **playlist**, which
+   is a list of trials. A **trial** is one sentence, to be played with one setting at one level.
+4. The institute plays each trial, and the listener types an **answer**. They get no feedback, and
+   nobody can read an answer yet.
+5. A researcher **closes** the study. Each answer is then **marked**, by counting the key words in it.
+6. The results give each setting's **threshold**, which is the noise level at which half of the key
+   words were heard. A higher threshold is better. A **comparison** says whether one setting really
+   did better than another.
 
 ## Running it
 
     stet build
     ADMIN_NAME=ada ADMIN_PASSWORD='a long password' tmp/main
 
-It listens on `HOST` and `PORT` (127.0.0.1:8080), and keeps its data in the folder `DATA` (data).
-Here is a very small study:
+That makes Ada the **admin**, a researcher who can also appoint others. The server listens on `HOST`
+and `PORT` (127.0.0.1:8080), and keeps its data in the folder `DATA` (data). If an earlier release
+wrote that folder, read [Upgrading](#upgrading) first.
 
-```sh
-call() { curl -s "127.0.0.1:8080$2" -H "Authorization: Bearer $1" ${3:+--json "$3"}; }
-field() { python3 -c "import json, sys; print(json.load(sys.stdin)['$1'])"; }
-ada=$(curl -s 127.0.0.1:8080/login --json '{"name": "ada", "password": "a long password"}' | field token)
-ann=$(curl -s 127.0.0.1:8080/join --json '{"name": "ann", "password": "another password"}' | field token)
+This script runs a whole study on that new server, with four pretend listeners. Save it as example.py,
+and run `python3 example.py` in another terminal. To run it again, start with an empty data folder,
+since the bank won't take a sentence twice.
 
-cat=$(call $ada /sentences '{"text": "The grey cat sat.", "recording": "01.wav",
-  "key_words": ["grey", "cat", "sat"], "variants": {"grey": ["gray"]}}' | field id)
-dog=$(call $ada /sentences '{"text": "A big dog ran.", "recording": "02.wav",
-  "key_words": ["big", "dog", "ran"]}' | field id)
-study=$(call $ada /studies '{"title": "Pilot", "settings": ["mild"], "noise_levels_db": [55, 70],
-  "repeats": 1, "sentences": ["'$cat'", "'$dog'"]}' | field id)
+```python
+import json, os, urllib.request
 
-call $ada /studies/$study/listeners '{"name": "ann"}'   # the playlist to play to Ann
-call $ann /playlists/$study/answers '{"position": 1, "text": "the gray cat"}'
-call $ann /playlists/$study/answers '{"position": 2, "text": "a gray cat"}'
-call $ada /studies/$study/close '{}'
-call $ada /studies/$study/results
+def call(token, path, body=None):  # With a body it's a POST, and without one a GET.
+    data = None if body is None else json.dumps(body).encode()
+    request = urllib.request.Request(os.getenv("URL", "http://127.0.0.1:8080") + path, data)
+    request.add_header("Content-Type", "application/json")
+    if token:
+        request.add_header("Authorization", f"Bearer {token}")
+    return json.loads(urllib.request.urlopen(request).read() or "null")
+
+ada = call(None, "/login", {"name": "ada", "password": "a long password"})["token"]
+
+# Fill the bank. Here every word but the first is a key word.
+key_words = {}
+for number, text in enumerate(
+    ["The grey cat sat down", "A big dog ran home", "She washed two red cups", "Our old bus came late"]
+):
+    keys = text.split()[1:]
+    added = call(ada, "/sentences", {"text": text, "recording": f"{number}.wav", "key_words": keys})
+    key_words[added["id"]] = keys
+
+design = {"settings": ["off", "on"], "noise_levels_db": [60, 70], "repeats": 1}
+study = call(ada, "/studies", {"title": "Pilot", "sentences": list(key_words), **design})["id"]
+
+# This is how many of a sentence's four key words each listener hears, by setting and level.
+hearing = {
+    "ann": {"off": {60: 3, 70: 0}, "on": {60: 4, 70: 1}},
+    "bob": {"off": {60: 4, 70: 0}, "on": {60: 4, 70: 1}},
+    "cat": {"off": {60: 3, 70: 0}, "on": {60: 3, 70: 1}},
+    "dan": {"off": {60: 3, 70: 1}, "on": {60: 4, 70: 1}},
+}
+for name, heard in hearing.items():
+    listener = call(None, "/join", {"name": name, "password": "another password"})["token"]
+    playlist = call(ada, f"/studies/{study}/listeners", {"name": name})
+    for trial in playlist["trials"]:  # The institute would play trial["recording"] now.
+        count = heard[trial["setting"]][trial["noise_db"]]
+        typed = " ".join(key_words[trial["sentence"]][:count])
+        call(listener, f"/playlists/{study}/answers", {"position": trial["position"], "text": typed})
+
+call(ada, f"/studies/{study}/close", {})
+for result in call(ada, f"/studies/{study}/results")["settings"]:
+    print(result["setting"], "has a threshold of", result["threshold_db"], "dB")
+print(json.dumps(call(ada, f"/studies/{study}/comparison?baseline=off"), indent=2))
 ```
+
+It prints this:
+
+```text
+off has a threshold of 64.2 dB
+on has a threshold of 66.4 dB
+{
+  "baseline": "off",
+  "listeners": 4,
+  "comparisons": [
+    {
+      "setting": "on",
+      "excluded": 0,
+      "incomplete": 0,
+      "out_of_range": 0,
+      "pairs": 4,
+      "benefit_db": 2.1,
+      "low_db": 0.8,
+      "high_db": 3.5,
+      "verdict": "better"
+    }
+  ]
+}
+```
+
+All four listeners could be compared, and on average they understood half through 2.1 dB more noise
+with the setting on. The true benefit is likely to be from 0.8 to 3.5 dB. All of that is above 0, so
+the setting is `better`.
 
 ## Routes
 
@@ -43,17 +119,17 @@ call $ada /studies/$study/results
 | Member | `POST /password` | Takes `old_password` and `new_password`, and replies as `/login` does. All their earlier tokens stop working |
 | Listener | `GET /playlists`, `GET /playlists/:id` | Shows which positions are `unanswered`. A playlist has its study's id |
 | Listener | `POST /playlists/:id/answers` | Takes a `position`, from 1, and its `text`, once. An empty text means that nothing was understood |
-| Researcher | `GET /sentences`, `POST /sentences` | The bank. It refuses a sentence that it already has |
+| Researcher | `GET /sentences`, `POST /sentences` | Lists the bank, or adds a sentence with its `text`, `recording`, `key_words` and any `variants`. It refuses one that the bank already has |
 | Researcher | `PUT /sentences/:id/marking` | Replaces `key_words` and `variants`, for later studies only |
 | Researcher | `DELETE /sentences/:id` | Removes a sentence that no study has |
-| Researcher | `GET /studies`, `POST /studies`, `GET /studies/:id` | Studies. A playlist has `repeats` sentences for each setting at each level |
+| Researcher | `GET /studies`, `POST /studies`, `GET /studies/:id` | Lists, makes or shows studies. A new one takes a `title`, `settings`, `noise_levels_db`, the ids of its `sentences`, and `repeats`, which is 1 unless it's given |
 | Researcher | `POST /studies/:id/listeners` | Enrolls the listener with this `name`, and returns their playlist. It refuses if too few of the study's sentences are new to them |
-| Researcher | `GET /studies/:id/listeners`, `GET /studies/:id/listeners/:name` | How many answers each has given, and one's playlist |
+| Researcher | `GET /studies/:id/listeners`, `GET /studies/:id/listeners/:name` | Lists how many answers each listener has given, or shows one's playlist |
 | Researcher | `POST /studies/:id/close` | Ends the study for good |
-| Researcher | `GET /studies/:id/results`, `GET /studies/:id/listeners/:name/answers` | After closing: the results, and one listener's marked answers |
-| Researcher | `GET /studies/:id/thresholds` | After closing: each listener's `name`, how many they `answered`, and the results' `settings` from their answers alone. It's ordered and paged like the study's listeners |
-| Researcher | `GET /studies/:id/comparison?baseline=` | After closing: compares each other setting with this one. `without=NAME`, which may be repeated, leaves a listener out of this reply |
-| Admin | `GET /researchers` | Everyone who's now a researcher or an admin, with their `name` and `is_admin`, in the order that they joined. Listeners and the dismissed are left out |
+| Researcher | `GET /studies/:id/results`, `GET /studies/:id/listeners/:name/answers` | Shows a closed study's results, or one listener's marked answers |
+| Researcher | `GET /studies/:id/thresholds` | Lists each `name` in a closed study, with how many trials they `answered`, and the results' `settings` from their answers alone. It's ordered and paged like the study's listeners |
+| Researcher | `GET /studies/:id/comparison?baseline=` | Compares each of a closed study's other settings with this one. `without=NAME`, which may be repeated, leaves a listener out of this reply |
+| Admin | `GET /researchers` | Lists everyone who's now a researcher or an admin, with their `name` and `is_admin`, in the order that they joined. Listeners and the dismissed are left out |
 | Admin | `POST /researchers`, `DELETE /researchers/:name` | Appoints the member with this `name`, or dismisses a researcher or an earlier admin. The admin is a researcher too |
 | Admin | `POST /password-resets` | Gives the member with this `name` a new `password` |
 
@@ -64,10 +140,26 @@ password. In a path or a query, a name has to be percent-encoded, as in `ann%2Bl
 A list has `items` and `next`, and takes `?limit=` and `?from=`, which is the last page's `next`. An
 error has an `error` code and a `message`. To retry a write safely, send an `Idempotency-Key`.
 
-A sentence may have 30 words in 300 bytes, with 10 variants of each word, and an answer 60 words in
-400 bytes. A study may have 20 settings, 25 levels, 2,000 sentences, 500 trials in a playlist and
-100,000 in all. The largest takes up to about 10 seconds and 330 MB to report, or 25 seconds if an
-earlier release stored its sentences with İ in every word.
+## Limits
+
+- A sentence may have 30 words in 300 bytes, with 10 variants of each word.
+- An answer may have 60 words in 400 bytes.
+- A study has 1 to 20 settings, and 2 to 25 noise levels. Each level is from -100 to 200 dB, with at
+  most one decimal place. No setting or level may be listed twice.
+- A study may have 2,000 sentences, 500 trials in a playlist and 100,000 trials in all. The largest
+  takes up to about 10 seconds and 330 MB to report.
+- A page's `limit` is from 1 to 1,000, and is 100 unless it's given.
+
+There are also two known gaps:
+
+- The bank ignores a break between digits other than 0 to 9. So it takes both "Take bus 1.5 now" and
+  "Take bus 15 now", but refuses "Take bus १५ now" once it has "Take bus १.५ now".
+- A listener who's appointed as a researcher can finish sending an answer that they began before, and
+  by then they can read the sentence.
+
+## When two sentences are the same
+
+No listener is ever dealt a sentence twice, even in a later study, so the bank holds each just once.
 
 Two sentences are the same if they have the same recording, or the same letters apart from case, spaces
 and punctuation, or the same words apart from variants. For that, each has all the variants that the
@@ -79,57 +171,18 @@ A new sentence or marking that would make two the same gets 409. So two that stu
 be linked. If they turn out to be the same, a listener can still be dealt both, so leave both out of
 later studies.
 
-If an earlier release let in two sentences that now count as the same, both stay, and a listener can be
-dealt both. A new marking for either gets 409 while they'd still be the same, even if it only changes
-key words.
-
-There are two known gaps:
-
-- The bank ignores a break between digits other than 0 to 9. So it takes both "Take bus 1.5 now" and
-  "Take bus 15 now", but refuses "Take bus १५ now" once it has "Take bus १.५ now".
-- A listener who's appointed as a researcher can finish sending an answer that they began before, and
-  by then they can read the sentence.
-
 ## How sentences are dealt
 
-The order of a study's `sentences` doesn't matter. They're spread evenly over the settings and levels
-by chance, afresh for each study. Each then moves on to another setting or level whenever it's dealt.
+A playlist has `repeats` trials for each setting at each level, in a shuffled order. The order of a
+study's `sentences` doesn't matter. They're spread evenly over the settings and levels by chance, afresh
+for each study. Each then moves on to another setting or level whenever it's dealt.
 
-**A study that an earlier release made keeps its playlists and its rotation,** even for listeners
-who are enrolled now. There, the list's order decided where each sentence began. So if the
-list had a pattern, such as two talkers by turns, one setting may have had the harder sentences, and a
-benefit may not be real. The playlists show which recordings each setting got. If they differ in
-kind, make a new study.
-
-## If a password leaks
-
-Its owner changes it with `POST /password`. If a thief has done that first, the admin resets it.
-**The admin is trusted with listeners' accounts:** they can set a listener's password, and then give
-the answers that are still missing.
-
-If it's an admin's password, the thief may have appointed someone, or taken over another account. So
-an admin who has changed it in time still carries out steps 3 to 5. If the thief has changed it:
-
-1. Restart the server with a new `ADMIN_NAME` and `ADMIN_PASSWORD`, which adds another admin. The
-   name has to be one that nobody has, even a listener. Each name is only used once, so a restart
-   never resets a password, dismisses anyone or readmits anyone.
-2. Log in as the new admin, and send `DELETE /researchers/:name` with the earlier one's name. Their
-   tokens and password stop working at once.
-3. Read every page of `GET /researchers`, and dismiss anyone who shouldn't be there.
-4. Reset the password of every researcher who stays, and of every earlier admin who does. The thief
-   may have set any of them, and nothing shows which.
-5. Reset the password of any listener whose own has stopped working.
-6. To give the account back to its owner, as a researcher, reset its password first, and then appoint
-   them.
-
-An admin gets 403 for dismissing, resetting or appointing themselves or a newer admin. Admins from
-before this rule are equals, so it takes a new one to dismiss any of them.
-
-## Reading the results
+## How answers are marked
 
 An answer is aligned with its sentence so as to credit the most key words in the order that they
 were spoken, whatever their case or punctuation. Trials with no answer are left out. The
-apostrophes ' ‘ ’ ʼ ´ and \` all count alike, but full-width letters are different letters.
+apostrophes ' ‘ ’ ʼ ´ and \` all count alike, in a sentence and its marking as well as in an answer.
+Full-width letters are different letters.
 
 A text doesn't say its language, so one rule does for all: İ, I and i are one letter, and ı is another.
 That holds in answers, sentences, key words and variants, but not in members' names. The limits are:
@@ -160,15 +213,14 @@ more ways. For "The boy kicked the football":
 **Extra words cost nothing.** That suits open sentences, and not those built from a small known set
 of words, where a listener who types the whole set in order gets full marks.
 
-A study keeps the marking and the statistics that it closed under. So in one that closed before ´ and
-\` were apostrophes, they still split a word. In one that closed before spaces were forgiven, a missed
-or stray space still loses the key word. In one that closed before İ was i, they're still different.
+## Reading the results
 
 - **`settings`** has each setting's key words heard at each level. `threshold_db` is where a straight
-  line between the levels on either side first falls through half. A higher level is more noise, so a
-  higher threshold is better. With no such fall, `status` is `out_of_range`, the threshold is null,
-  and `reason` is `never_below_half`, `never_above_half`, `rises_with_noise` or `no_answers`.
-  `irregular` warns that a level above half came after a quieter one below it.
+  line between the levels on either side first falls through half, or midway along any levels in that
+  fall that are at exactly half. Touching half without going past it isn't a fall. With no fall,
+  `status` is `out_of_range`, the threshold is null, and `reason` is `never_below_half`,
+  `never_above_half`, `rises_with_noise` or `no_answers`. `irregular` warns that a level above half came
+  after a quieter one below it.
 - **`confusions`** has the words typed in place of a key word at least twice, up to the 100 commonest.
 - **`easy_sentences`** has those with at least three answers that were heard better than the other
   sentences at the same settings and levels, by at least 20 percentage points and two standard errors.
@@ -176,20 +228,8 @@ or stray space still loses the key word. In one that closed before İ was i, the
 ## Reading a comparison
 
 A gap between two of the results' thresholds may be chance. A comparison says whether it's more, by
-setting each listener's own thresholds side by side. In a study of six, with the settings off and on:
-
-```sh
-call $ada "/studies/$study/comparison?baseline=off"
-```
-```json
-{"baseline": "off", "listeners": 6, "comparisons": [
-  {"setting": "on", "excluded": 0, "incomplete": 1, "out_of_range": 1, "pairs": 4,
-   "benefit_db": 2.1, "low_db": 0.8, "high_db": 3.5, "verdict": "better"}]}
-```
-
-Four listeners could be compared, and on average they understood half through 2.1 dB more noise with
-the setting on. The true benefit is likely to be from 0.8 to 3.5 dB. All of that is above 0, so the
-setting is `better`.
+setting each listener's own thresholds side by side. It compares every setting with the one that's
+given as the `baseline`, as in the example above.
 
 There's an entry for each other setting, and each listener is counted in the first of these that fits:
 
@@ -213,7 +253,7 @@ the first of these that fits, and with either of the first two, the three figure
 | `unclear` | Otherwise |
 
 - **The benefit can differ from the gap between the results' thresholds.** Those pool everyone's
-  answers, and this averages only the pairs' own thresholds. Here the results give 64.5 and 66.5.
+  answers, and this averages only the pairs' own thresholds.
 - **Losing listeners as out of range tends to shrink the benefit,** since those whom a setting helps
   most are the likeliest to stay above half at the loudest level.
 - **`unclear` doesn't mean equal.** The settings may differ by as much as either end of the interval.
@@ -222,26 +262,83 @@ the first of these that fits, and with either of the first two, the three figure
 
 A missing or unknown baseline gets 400, and so does a name that isn't enrolled in the study.
 
+## If a password leaks
+
+Its owner changes it with `POST /password`. If a thief has done that first, the admin resets it.
+**The admin is trusted with listeners' accounts:** they can set a listener's password, and then give
+the answers that are still missing.
+
+If it's an admin's password, the thief may have appointed someone, or taken over another account. So
+an admin who has changed it in time still carries out steps 3 to 5. If the thief has changed it:
+
+1. Restart the server with a new `ADMIN_NAME` and `ADMIN_PASSWORD`, which adds another admin. The
+   name has to be one that nobody has, even a listener. Each name is only used once, so a restart
+   never resets a password, dismisses anyone or readmits anyone.
+2. Log in as the new admin, and send `DELETE /researchers/:name` with the earlier one's name. Their
+   tokens and password stop working at once.
+3. Read every page of `GET /researchers`, and dismiss anyone who shouldn't be there.
+4. Reset the password of every researcher who stays, and of every earlier admin who does. The thief
+   may have set any of them, and nothing shows which.
+5. Reset the password of any listener whose own has stopped working.
+6. To give the account back to its owner, as a researcher, reset its password first, and then appoint
+   them.
+
+An admin gets 403 for dismissing, resetting or appointing themselves or a newer admin.
+
+## Upgrading
+
+**Back up before you upgrade.** Stop the server, and copy its data folder. A new release opens an
+earlier one's data, but once it has saved something, the earlier release may no longer open it.
+
+A study keeps the marking and the statistics that it closed under, which are called its **edition**. A
+study that's still open at an upgrade closes under the newest, even for answers that it already has.
+
+| Edition | What changed | In a study that closed before it |
+|-|-|-|
+| Second | ´ and \` became apostrophes | They still split a word |
+| Third | Missed and stray spaces were forgiven | Such a space still loses the key word |
+| Fourth, the newest | İ became the same letter as i | They're still different |
+
+Earlier releases may have left these behind too:
+
+- **Studies whose list decided where each sentence began.** They keep their playlists and their
+  rotation, even for listeners who are enrolled now. So if the list had a pattern, such as two talkers
+  by turns, one setting may have had the harder sentences, and a benefit may not be real. The playlists
+  show which recordings each setting got. If they differ in kind, make a new study.
+- **Two sentences that now count as the same.** Both stay, and a listener can be dealt both, so leave
+  both out of later studies. A new marking for either gets 409 while they'd still be the same, even if
+  it only changes key words. If no study has one of them, removing that one frees the other.
+- **Sentences that were stored with İ, or with a word such as "Pat´s" in pieces.** They're read as the
+  study's edition would read them, which is only tested. A key piece, such as "Pat", still earns its
+  word, but doesn't keep another sentence out of the bank. With İ in every word, the largest study
+  takes about 25 seconds to report.
+- **Admins who are equals,** since they were added before newer admins outranked earlier ones. It takes
+  a new admin to dismiss any of them.
+
 ## What's proved, and what's tested
 
-The numbers are those of the rules in NOTES.md. Two gaps apply to many of them:
+What's proved holds for every input, and `stet prove` checks it. What's only tested has been tried on
+many inputs, by `stet test --scripts`. In short, it's proved that nobody is dealt one of the bank's
+sentences twice, that a typed word earns at most one key word, and that a setting only gets a threshold
+if its results fall through half. Splitting text into words, signing in and the width of a comparison's
+interval are only tested.
+
+The list below says just what's covered, and its numbers are those of the rules in NOTES.md. Three gaps
+apply to many of them:
 
 - The proofs take the server library's storage and sign-in on trust, and don't rule out a request
   that ends in a 500. To them a listener is an account, so a person with two counts as two people.
 - They begin with the words of a sentence or an answer. Finding those is only tested, which includes
-  ignoring case and punctuation, taking İ for i, and reading the words that an earlier release stored
-  in pieces or with İ.
-
-An edition is a version of the marking and the statistics. The third forgives missed and stray spaces,
-and the fourth also takes İ for i.
+  ignoring case and punctuation, and taking İ for i.
+- They don't cover data that was saved before a rule was added, such as what's listed under
+  [Upgrading](#upgrading).
 
 1. **No sentence twice.** Proved: a listener is dealt each of the bank's sentences at most once, across
    all studies, and what they were dealt is never changed or forgotten. A study only deals its own
    sentences, which keep their text and stay in the bank. No new sentence or marking lets two of them
-   be written with the same words, in any mix of the variants that the bank and the studies list. That
-   doesn't cover a piece of an old word, such as "Pat" for "Pat´s", or a pair that an earlier release
-   let in. Checked at every change: a new sentence doesn't have another's recording or letters. Only
-   tested: finding its letters, and that a sentence which is really new is accepted.
+   be written with the same words, in any mix of the variants that the bank and the studies list.
+   Checked at every change: a new sentence doesn't have another's recording or letters. Only tested:
+   finding its letters, and that a sentence which is really new is accepted.
 2. **Marking.** Proved: no word earns credit more often than it was typed, even as a piece of a split.
    A key word is only credited for itself or a listed variant, which may be split or run together if
    the edition forgives spaces. An answer gets as many key words as can be credited in order, so a
@@ -275,8 +372,8 @@ and the fourth also takes İ for i.
    byte, its first results, thresholds and comparisons for a large messy study and many small ones,
    its marks for answers with slips or old sentences, and the words that it first made of every
    Unicode character. The server is tested on three earlier releases' data folders too.
-8. **Apostrophes.** Only tested, with every combination of the six, and with any of them anywhere in
-   generated text.
+8. **Apostrophes.** This is only tested, with every combination of the six, and with any of them
+   anywhere in generated text.
 9. **Passwords and admins.** Only tested: who may manage whom, and that replaced passwords, their
    tokens and dismissed admins stay out after a restart. Just one step is proved: given a list of
    roles, the one that's chosen for a new admin is above them all.
@@ -303,8 +400,8 @@ and the fourth also takes İ for i.
     the list has just those who can read the bank, and only admins can see it.
 
 The proofs about stored data cover every route, and each change is checked against those rules as
-well. They don't cover data that was saved before a rule was added. The proofs about results end
-where the figures are worked out, and sending those as JSON is only tested.
+well. The proofs about results end where the figures are worked out, and sending those as JSON is only
+tested.
 
 Also only tested: that it takes a researcher to use the staff's routes and the admin to manage
 accounts, confusions, easy sentences, the counts of listeners, trials and answers, simultaneous
