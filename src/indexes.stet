@@ -16,7 +16,7 @@ pub SentenceIndexes is store.Indexes<Text, Sentence> {
 
     @recording.add_unique(sentence.recording)
     @letters.add(sentence.letters())
-    for spelling in sentence.last_spellings() { @last_word.add(spelling) }
+    add_last_spellings(edit @last_word, sentence)
   }
 }
 
@@ -34,7 +34,22 @@ pub PoolIndexes is store.Indexes<(Text, Text), Sentence> {
     }
 
     @sentence.add(key.1)
-    for spelling in sentence.last_spellings() { @last_word.add(spelling) }
+    add_last_spellings(edit @last_word, sentence)
+  }
+}
+
+fn add_last_spellings(edit index: store.Index<Text>, sentence: Sentence) {
+  claim every spelling: Text {
+    index.has(spelling) == ((old index).has(spelling) or sentence.lists(0, spelling))
+  }
+
+  spellings = sentence.last_spellings()
+  for done, next in spellings {
+    invariant every spelling: Text {
+      index.has(spelling) == ((old index).has(spelling) or spellings[..done].has(spelling))
+    }
+
+    index.add(next)
   }
 }
 
